@@ -1,0 +1,37 @@
+import ./optics { Flame, max_across, max_lamp_depth, min_lamp_depth }
+
+// The lamps go by their metals, since either can be carried past the other.
+pub table LampName | title: Str {
+  brass            | "Brass lamp"
+  silver           | "Silver lamp"
+}
+
+// The color of a lamp's glass, and the red, green and blue light that it lets through.
+pub table Glass | red: Int | green: Int | blue: Int {
+  amber         | 236      | 152        | 58
+  rose          | 214      | 72         | 84
+  leaf          | 66       | 158        | 84
+  moon          | 40       | 84         | 140
+}
+
+pub data Lamp { flame: Flame, glass: Glass, is_lit: Bool = true }
+
+pub data Lamps {
+  brass: Lamp = Lamp { flame: Flame { x: -140, depth: 1050 }, glass: :amber },
+  silver: Lamp = Lamp { flame: Flame { x: 140, depth: 1200 }, glass: :moon },
+}
+
+pub fn Lamps.named(self, name: LampName) -> edit Lamp {
+  match name {
+    :brass => @brass
+    :silver => @silver
+  }
+}
+
+// A lamp goes as near to this place as its shelf allows.
+pub fn Lamp.move_to(edit self, x: Int, depth: Int) {
+  @flame = Flame {
+    x: x.clamp(-max_across, max_across),
+    depth: depth.clamp(min_lamp_depth, max_lamp_depth),
+  }
+}
