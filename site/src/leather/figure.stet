@@ -75,7 +75,7 @@ pub fn Figure.attach_legs(edit self, shin: Cutout, hips: [Int] = [-84, -20]) {
 
   for x in hips {
     upper = @attach(:loose, body, (x, 166), (x, 240), thigh.moved(point((x, 166))))
-    @attach(:loose, upper, (x, 240), (x + 4, 325), shin.moved(point((x, 240))))
+    @attach(:loose, upper, (x, 240), (x, 325), shin.moved(point((x, 240))))
   }
 }
 

@@ -1,0 +1,41 @@
+import ../animals/monkey { monkey }
+
+const at_rest = Pose(monkey(), Rods {})
+
+fn dangling_hand(pose: Pose) -> Limb { pose.limbs[pose.limbs.size - 1] }
+
+test "however it's shaken, a puppet holds together, with its shoulder and hand on their rods" (
+  shakes: List<Rods>,
+) {
+  var pose = copy at_rest
+  for shake in shakes {
+    rods = shake.with_hand(shake.hand())
+    pose.follow(rods)
+    expect pose.limbs[0].pin == Vector {}
+    for limb in pose.limbs {
+      expect (pose.limbs[limb.bone.parent else 0].place(limb.bone.pin) - limb.pin).length() < 1e-6
+      if limb.bone.joint == :led_elbow { expect (limb.tip() - rods.hand()).length() < 1e-6 }
+    }
+  }
+}
+
+test "a loose arm trails behind, whichever way the puppet faces" {
+  (turn, step) = each((0, 10), (180, -10))
+  var pose = Pose { ..at_rest, rods: Rods { turn } }
+  for tick in 1..=5 { pose.follow(Rods { x: tick * step, turn }) }
+  expect dangling_hand(pose).tip().x < dangling_hand(at_rest).tip().x - 20.0
+}
+
+test "circling the rod whirls a loose limb right round, and then everything settles" {
+  var pose = copy at_rest, furthest = 0.0
+  for tick in 0..180 {
+    pose.follow(Rods {}.with_shoulder(Vector.polar(min(F64(tick) * 5.0, 100.0), F64(tick) * 0.2)))
+    furthest = max(furthest, dangling_hand(pose).angle.abs())
+  }
+
+  expect furthest > tau
+  for _ in 0..1200 { pose.follow(copy pose.rods) }
+  for number, limb in pose.limbs {
+    expect (limb.tip() - at_rest.limbs[number].tip()).length() < 1.0
+  }
+}
