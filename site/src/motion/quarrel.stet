@@ -1,0 +1,77 @@
+// Puppets never collide. It's their shadows that meet on the screen, and then the limbs that cast
+// them are knocked aside.
+import ../rules/shadows { Shadow }
+import ../rules/vector { Vector }
+import ./pose { Pose }
+
+// How much of an impact's speed a limb takes, and how hard it's pressed away by an overlap.
+const bounce = 0.9
+const firmness = 2.0
+const max_overlap = 30.0
+
+// A round patch of a shadow, cast by `point` of a limb. The rest is measured on the screen.
+data Patch { limb: Size, point: Vector, spot: Vector, radius: F64, velocity: Vector }
+
+// `away` is the direction in which a patch is pushed, and `speed` is how fast it was hit.
+data Contact { away: Vector, speed: F64, overlap: F64 }
+
+// Knocks each limb whose shadow meets another puppet's. Returns the speed of the hardest blow.
+pub fn quarrel(shadows: [Shadow], edit poses: List<Pose>) -> F64 {
+  patches = shadows.map(shadow => patches_of(shadow, poses[Int(shadow.animal)]))
+  var hardest = 0.0
+  for mine, shadow in shadows {
+    // A second lamp doubles the shadows, but shouldn't double the blow.
+    share = 1.0 / F64(shadows.count(other => other.animal == shadow.animal))
+    for theirs, other in shadows {
+      if other.animal == shadow.animal { continue }
+      for patch in patches[mine] {
+        contact = patch.deepest_contact(patches[theirs]) else continue
+        blow = contact.blow_to(shadow) * share * share
+        poses[Int(shadow.animal)].limbs[patch.limb].push(patch.point, blow)
+        hardest = max(hardest, contact.speed)
+      }
+    }
+  }
+
+  hardest
+}
+
+fn patches_of(shadow: Shadow, pose: Pose) -> List<Patch> {
+  scale = shadow.projection.scale()
+  breadth = shadow.rods.breadth()
+  var patches = List<Patch>()
+  for number, limb in pose.limbs {
+    for point in [(limb.pin + limb.tip()) / 2.0, limb.tip()] {
+      velocity = limb.velocity_at(point) * scale
+      patches.push(Patch {
+        limb: number,
+        point,
+        spot: shadow.spot_of(point),
+        radius: limb.bone.girth * scale * breadth.abs().sqrt(),
+        velocity: Vector(velocity.x * breadth, velocity.y),
+      })
+    }
+  }
+
+  patches
+}
+
+fn Patch.deepest_contact(self, others: [Patch]) -> Contact? {
+  var deepest: Contact? = none
+  for other in others {
+    apart = @spot - other.spot
+    distance = apart.length()
+    overlap = @radius + other.radius - distance
+    if distance == 0.0 or overlap <= (deepest?.overlap else 0.0) { continue }
+    away = apart / distance
+    deepest = Contact { away, speed: max(0.0, (other.velocity - @velocity).dot(away)), overlap }
+  }
+
+  deepest
+}
+
+// The blow as the puppet feels it, so a giant shadow is hardly bothered by a small one.
+fn Contact.blow_to(self, shadow: Shadow) -> Vector {
+  strength = (@speed * bounce + min(@overlap, max_overlap) * firmness) / shadow.projection.scale()
+  Vector(@away.x * shadow.rods.breadth(), @away.y) * strength
+}

@@ -1,0 +1,54 @@
+import ../animals/basket { cut_figure }
+import ../rules/recording { Recording }
+import ../rules/rods { Rods }
+
+const figures = Animal.all.map(cut_figure)
+
+// Fox strolls along the cloth to a recording, while Hare lunges about at `depth` around `hare_x`.
+// Returns Fox's pose at each tick.
+fn jostle(hare_x: Int, depth: Int, is_lit: Bool = true) -> List<Pose> {
+  var troupe = Troupe(animal => if animal == :hare { Rods { x: hare_x, depth } } else { Rods {} })
+  troupe.set_on_stage(:fox, true)
+  troupe.set_on_stage(:hare, true)
+  troupe.set_recording(:fox, Recording(List.filled_by(100, x => Rods { x })))
+  var theater = Theater(figures, troupe)
+  theater.lamps.brass.is_lit = is_lit
+  theater.lamps.silver.is_lit = false
+  theater.lamps.brass.move_to(800, 1000)
+
+  var poses = List<Pose>()
+  for tick in -44..100 {
+    lunge = if tick.floor_mod(30) < 15 { -80 } else { 80 }
+    theater.troupe.steer(:hare, Rods { x: hare_x + lunge, depth })
+    theater.advance()
+    if tick >= 0 { poses.push(theater.pose(:fox)) }
+  }
+
+  poses
+}
+
+fn widest_gap(poses: [Pose], others: [Pose]) -> F64 {
+  var widest = 0.0
+  for tick, pose in poses {
+    for number, limb in pose.limbs {
+      widest = max(widest, (limb.tip() - others[tick].limbs[number].tip()).length())
+    }
+  }
+
+  widest
+}
+
+test "a shadow from half a meter away knocks a recorded puppet's limbs, but not its rods" {
+  // From the lamp at 800, Hare at 400 falls on Fox at 0.
+  knocked = jostle(400, 500)
+  expect widest_gap(knocked, jostle(-700, 0)) > 80.0
+  expect knocked.map(pose => pose.rods) == List.filled_by(100, x => Rods { x })
+}
+
+test "a puppet right behind another does nothing to it, if its shadow falls elsewhere" {
+  expect widest_gap(jostle(0, 600), jostle(-700, 0)) == 0.0
+}
+
+test "there are no quarrels in the dark" {
+  expect widest_gap(jostle(0, 0, is_lit: false), jostle(-700, 0)) == 0.0
+}
