@@ -8,10 +8,10 @@ pub table LampName | title: Str {
 
 // The color of a lamp's glass, and the red, green and blue light that it lets through.
 pub table Glass | red: Int | green: Int | blue: Int {
-  amber         | 236      | 152        | 58
-  rose          | 214      | 72         | 84
-  leaf          | 66       | 158        | 84
-  moon          | 40       | 84         | 140
+  amber         | 232      | 150        | 50
+  rose          | 196      | 58         | 72
+  leaf          | 52       | 138        | 70
+  moon          | 24       | 68         | 104
 }
 
 pub data Lamp { flame: Flame, glass: Glass, is_lit: Bool = true }

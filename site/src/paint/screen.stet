@@ -1,0 +1,91 @@
+// Paints the screen as the audience sees it. Each lamp's light is painted by itself, with its own
+// shadows, and the two are added. So one lamp's shadow takes the color of the other lamp.
+import browser
+import ../leather/figure { Figure }
+import ../motion/pose { Pose }
+import ../motion/theater { Theater }
+import ../rules/lamps { Lamp, LampName }
+import ../rules/optics { screen_width }
+import ../rules/shadows { Shadow }
+import ../rules/vector { Vector }
+import ./cloth { paint_cloth }
+import ./pens { Pen, light_of, spare_pen }
+import ./stencils { Stencil, add_rods }
+
+pub const width = 1280
+pub const height = 720
+const pixels_per_mm = F64(width) / screen_width
+
+// Every browser can blur a shape's shadow, but not every one can blur a shape. So the puppet is
+// drawn this far off the canvas, and only its shadow is brought back.
+const offstage = 20000.0
+
+pub type ScreenPainter { pen: Pen, light: Pen, cloth: Pen, stencils: List<Stencil> }
+
+pub fn ScreenPainter.new(canvas: HTMLCanvasElement, figures: [Figure]) -> ScreenPainter? {
+  cloth = try spare_pen(width, height)
+  paint_cloth(cloth)
+  ScreenPainter {
+    pen: try canvas.get_context("2d"),
+    light: try spare_pen(width, height),
+    cloth,
+    stencils: figures.map(figure => Stencil(figure)),
+  }
+}
+
+pub fn ScreenPainter.paint(self, theater: Theater) {
+  @pen.fill_style = "rgb(20 13 16)"
+  @pen.fill_rect(0, 0, width, height)
+  shadows = theater.shadows()
+  for name in LampName.all {
+    lamp = theater.lamps.named(name)
+    if not lamp.is_lit { continue }
+    paint_glow(@light, lamp)
+    for shadow in shadows {
+      if shadow.lamp == name { @paint_shadow(shadow, theater.pose(shadow.animal)) }
+    }
+
+    @blend(@light, :lighter)
+  }
+
+  @blend(@cloth, :multiply)
+}
+
+fn ScreenPainter.blend(self, layer: Pen, how: GlobalCompositeOperation) {
+  @pen.global_composite_operation = how
+  @pen.draw_image(layer.canvas, 0, 0)
+  @pen.global_composite_operation = :source_over
+}
+
+// The light is brightest straight in front of the flame, and spreads wider from further back.
+fn paint_glow(pen: Pen, lamp: Lamp) {
+  middle = pixel_of(Vector(F64(lamp.flame.x), 0.0))
+  spread = F64(lamp.flame.depth) * 1.2 * pixels_per_mm
+  glow = pen.create_radial_gradient(middle.x, middle.y, 0, middle.x, middle.y, spread)
+  for (distance, brightness) in [(0.0, 1.0), (0.25, 0.94), (0.6, 0.72), (1.0, 0.45)] {
+    glow.add_color_stop(distance, light_of(lamp.glass, brightness: brightness))
+  }
+
+  pen.fill_style = glow
+  pen.fill_rect(0, 0, width, height)
+}
+
+fn ScreenPainter.paint_shadow(self, shadow: Shadow, pose: Pose) {
+  shape = @stencils[Int(shadow.animal)].posed(pose)
+  add_rods(shape, shadow.rods)
+  shoulder = pixel_of(shadow.spot_of(Vector {}))
+  zoom = shadow.projection.scale() * pixels_per_mm
+
+  @light.save()
+  @light.set_transform(zoom, 0, 0, zoom, shoulder.x - offstage, shoulder.y)
+  @light.fill_style = "black"
+  @light.shadow_color = "black"
+  @light.shadow_offset_x = offstage
+
+  // A canvas measures a blur from the middle of the soft edge.
+  @light.shadow_blur = shadow.projection.blur() * pixels_per_mm / 2.0
+  @light.fill(shape)
+  @light.restore()
+}
+
+fn pixel_of(spot: Vector) -> Vector { spot * pixels_per_mm + Vector(F64(width), F64(height)) / 2.0 }

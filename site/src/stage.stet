@@ -1,0 +1,27 @@
+// The theater that the page shows, and the clock that runs it.
+import ./animals/basket { cut_figure }
+import ./motion/theater { Theater }
+import ./rules/animal { Animal }
+import ./rules/opening { opening_troupe }
+import ./rules/recording { ticks_per_second }
+
+// A hidden tab gets no frames, so a long gap counts as a short one.
+const longest_frame_ms = 250.0
+
+// In the order of `Animal.all`.
+pub var figures = Animal.all.map(cut_figure)
+pub var theater = Theater(@figures, opening_troupe())
+
+// Ticks come at one rate on every device, so a recording always plays at the speed it was made.
+task keep_time {
+  var last_frame = await Window.next_frame(), ticks_due = 0.0
+  loop {
+    now = await Window.next_frame()
+    ticks_due += min(now - last_frame, longest_frame_ms) * F64(ticks_per_second) / 1000.0
+    last_frame = now
+    while ticks_due > 0.5 {
+      @theater.advance()
+      ticks_due -= 1.0
+    }
+  }
+}
