@@ -1,7 +1,7 @@
 import ./views/screen { Screen }
 
 view Page() {
-  <main>
+  <main class="dark">
     <header>
       <h1>"Behind the Cotton Screen"</h1>
     </header>

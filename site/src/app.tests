@@ -1,10 +1,10 @@
-import test_tabs { css, open_tab }
+import test_tabs
+import ./audience { light_at, open_theater, screen }
 
-test "the show has begun when the page opens" with test_tabs {
-  tab = open_tab("/")
-  expect tab.name_of(css("#screen")) == "The cotton screen, with 4 shadows"
+with test_tabs
 
-  // Hare's forehead is dark, and the cloth in front of it is bright.
-  expect tab.color_at(css("#screen"), 952.0, 280.0).r < 30
-  expect tab.color_at(css("#screen"), 800.0, 280.0).r > 200
+test "the page opens on two puppets, with a shadow from each lamp" {
+  tab = open_theater()
+  expect tab.name_of(screen()) == "The cotton screen, with 4 shadows"
+  expect (light_at(tab, 395, -100), light_at(tab, 150, -100)) == (:neither, :both)
 }

@@ -4,6 +4,7 @@ import ./motion/theater { Theater }
 import ./rules/animal { Animal }
 import ./rules/opening { opening_troupe }
 import ./rules/recording { ticks_per_second }
+import ./rules/rods { Rods }
 
 // A hidden tab gets no frames, so a long gap counts as a short one.
 const longest_frame_ms = 250.0
@@ -11,6 +12,25 @@ const longest_frame_ms = 250.0
 // In the order of `Animal.all`.
 pub var figures = Animal.all.map(cut_figure)
 pub var theater = Theater(@figures, opening_troupe())
+
+var last_chosen = Animal.hare
+
+// The puppet that the controls act on. It's none only if the stage is empty.
+pub live chosen: Animal? = if @theater.troupe.puppet(@last_chosen).is_on_stage {
+  @last_chosen
+} else {
+  @theater.troupe.on_stage().first()
+}
+
+// Brings the puppet on, if it's in the basket.
+pub fn choose(animal: Animal) {
+  @theater.troupe.set_on_stage(animal, true)
+  @last_chosen = animal
+}
+
+pub fn aim_of(animal: Animal) -> Rods { @theater.troupe.puppet(animal).aim }
+pub fn steer(animal: Animal, aim: Rods) { @theater.troupe.steer(animal, aim) }
+pub fn turn_round(animal: Animal) { steer(animal, aim_of(animal).turned_round()) }
 
 // Ticks come at one rate on every device, so a recording always plays at the speed it was made.
 task keep_time {

@@ -1,7 +1,9 @@
 // Paints the screen as the audience sees it. Each lamp's light is painted by itself, with its own
 // shadows, and the two are added. So one lamp's shadow takes the color of the other lamp.
 import browser
+import math { tau }
 import ../leather/figure { Figure }
+import ../motion/grips { hand_radius }
 import ../motion/pose { Pose }
 import ../motion/theater { Theater }
 import ../rules/lamps { Lamp, LampName }
@@ -86,6 +88,24 @@ fn ScreenPainter.paint_shadow(self, shadow: Shadow, pose: Pose) {
   @light.shadow_blur = shadow.projection.blur() * pixels_per_mm / 2.0
   @light.fill(shape)
   @light.restore()
+}
+
+// Draws a ring round each hand that's free to be led.
+pub fn ScreenPainter.ring_hands(self, theater: Theater) {
+  shadows = theater.shadows()
+  @pen.set_line_dash([5, 7])
+  @pen.line_width = 2.5
+  @pen.stroke_style = "rgb(170 44 24 / 0.8)"
+  for shadow in shadows {
+    if shadow.lamp != shadows[0].lamp or theater.troupe.follows_recording(shadow.animal) {
+      continue
+    }
+
+    hand = pixel_of(shadow.spot_of(shadow.rods.hand()))
+    @pen.begin_path()
+    @pen.arc(hand.x, hand.y, hand_radius * pixels_per_mm, 0, tau)
+    @pen.stroke()
+  }
 }
 
 fn pixel_of(spot: Vector) -> Vector { spot * pixels_per_mm + Vector(F64(width), F64(height)) / 2.0 }

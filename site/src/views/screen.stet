@@ -1,22 +1,56 @@
 import browser
+import ../hands
 import ../paint/screen { ScreenPainter }
+import ../rules/optics { screen_height, screen_width }
+import ../rules/vector { Vector }
 import ../stage
 
 pub view Screen() {
-  <canvas
-    id="screen"
-    width={screen.width}
-    height={screen.height}
-    role="img"
-    aria-label="The cotton screen, with {stage.theater.shadows().size.with_noun("shadow", "shadows")}"
-    on.mount={await keep_painting(element)}
-  ></canvas>
+  var is_over_shadow = false
+  live shadow_count = stage.theater.shadows().size
+
+  <div class="proscenium">
+    <canvas
+      id="screen"
+      width={screen.width}
+      height={screen.height}
+      role="img"
+      aria-label="The cotton screen, with {@shadow_count.with_noun("shadow", "shadows")}"
+      class.can-grab={@is_over_shadow}
+      on.mount={await keep_painting(element)}
+      on.pointerdown={if event.button == 0 { hands.grab(event.id, spot_under(event)) }}
+      on.pointermove={
+        spot = spot_under(event)
+        @is_over_shadow = hands.drag(event.id, spot) or hands.grip_under(spot) is not none
+      }
+      on.pointerup={hands.let_go(event.id)}
+      on.pointercancel={hands.let_go(event.id)}
+      on.dblclick={
+        if hands.grip_under(spot_under(event)) is some(grip) { stage.turn_round(grip.animal) }
+      }
+      on.wheel={roll(event)}
+    ></canvas>
+  </div>
+}
+
+fn spot_under(event: PointerEvent) -> Vector {
+  Vector(
+    (event.x / event.width - 0.5) * screen_width,
+    (event.y / event.height - 0.5) * screen_height,
+  )
+}
+
+// Away from the shadows, the wheel still scrolls the page.
+fn roll(event: PointerEvent) {
+  millimeters = (-event.dy / 2.0).round().to_int_clamped(-200, 200)
+  if hands.push_back(spot_under(event), millimeters) { event.prevent_default() }
 }
 
 fn keep_painting(canvas: HTMLCanvasElement) {
   painter = ScreenPainter(canvas, stage.figures) else return
   loop {
     painter.paint(stage.theater)
+    painter.ring_hands(stage.theater)
     _ = await Window.next_frame()
   }
 }

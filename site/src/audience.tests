@@ -1,0 +1,41 @@
+// Helpers for the page tests. Places on the screen are in millimeters from its middle.
+import test_tabs { BrowserTab, css, open_tab, wait }
+
+pub fn screen() -> Text { css("#screen") }
+
+// Hare's shoulder is at (330, 20) and its hand at (200, 30), facing left, almost against the cloth.
+pub fn open_theater() -> BrowserTab {
+  tab = open_tab("/")
+  tab.set_frame_rate(5)
+  tab
+}
+
+pub fn pixel(tab: BrowserTab, x: Int, y: Int) -> (F64, F64) {
+  zoom = tab.bounding_box(screen()).width / 1600.0
+  (F64(x + 800) * zoom, F64(y + 450) * zoom)
+}
+
+pub fn point(tab: BrowserTab, x: Int, y: Int) {
+  (across, down) = pixel(tab, x, y)
+  tab.point_at(screen(), across, down)
+}
+
+pub fn drag_shadow(tab: BrowserTab, from: (Int, Int), to: (Int, Int)) {
+  point(tab, from.0, from.1)
+  tab.pointer_down()
+  point(tab, to.0, to.1)
+  tab.pointer_up()
+}
+
+// Which of the amber and blue lamps reach a place on the screen.
+pub type Light = both | only_amber | only_blue | neither
+
+pub fn light_at(tab: BrowserTab, x: Int, y: Int) -> Light {
+  (across, down) = pixel(tab, x, y)
+  color = tab.color_at(screen(), across, down)
+  if color.r > 90 {
+    if color.b * 10 > color.r * 3 { :both } else { :only_amber }
+  } else {
+    if color.b > 40 { :only_blue } else { :neither }
+  }
+}

@@ -1,0 +1,46 @@
+// What each finger or mouse on the screen is holding.
+import ./motion/grips { Grip, grip_at }
+import ./rules/vector { Vector }
+import ./stage
+
+data Hold { grip: Grip, spot: Vector }
+
+// By the pointer's id.
+var holds = Map<Int, Hold>()
+
+pub fn grip_under(spot: Vector) -> Grip? { grip_at(stage.theater, stage.figures, spot) }
+
+pub fn grab(pointer: Int, spot: Vector) {
+  grip = grip_under(spot) else return
+  stage.choose(grip.animal)
+  @holds[pointer] = Hold { grip, spot }
+}
+
+// Returns false if that pointer holds nothing.
+pub fn drag(pointer: Int, spot: Vector) -> Bool {
+  edit hold = @holds.get(pointer) else return false
+  hold.spot = spot
+  pull_all()
+  true
+}
+
+pub fn let_go(pointer: Int) { _ = @holds.swap_remove(pointer) }
+
+// Bodies go first, so that a hand stays under its own finger while another drags the body.
+fn pull_all() {
+  for hold in @holds.values().sorted_by(hold => hold.grip.rod == :hand) { pull(hold) }
+}
+
+fn pull(hold: Hold) {
+  stage.steer(hold.grip.animal, hold.grip.pulled_to(hold.spot, stage.theater))
+}
+
+// Moves a puppet toward the lamps, so that its shadow swells around the pointer. Returns false if
+// there's no puppet there.
+pub fn push_back(spot: Vector, millimeters: Int) -> Bool {
+  hold = @holds.values().first() else Hold { grip: grip_under(spot) else return false, spot }
+  aim = stage.aim_of(hold.grip.animal)
+  stage.steer(hold.grip.animal, aim.with_depth(aim.depth + millimeters))
+  pull(hold)
+  true
+}

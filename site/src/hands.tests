@@ -1,0 +1,68 @@
+import test_tabs { BrowserTab, wait }
+import ./audience { drag_shadow, light_at, open_theater, pixel, point, screen }
+
+with test_tabs
+
+// Hare's forehead, which has no holes, starts at (395, -100).
+test "dragging a shadow carries it, and letting go leaves it there" {
+  tab = open_theater()
+  expect (light_at(tab, 395, -100), light_at(tab, 595, -200)) == (:neither, :both)
+  drag_shadow(tab, (395, -100), (595, -200))
+  point(tab, 0, 0)
+  wait(1.4s)
+  expect (light_at(tab, 395, -100), light_at(tab, 595, -200)) == (:both, :neither)
+}
+
+test "dragging a hand raises the arm, and leaves the body" {
+  tab = open_theater()
+  expect light_at(tab, 220, -80) == :both
+  drag_shadow(tab, (200, 30), (220, -80))
+  wait(1s)
+  expect (light_at(tab, 220, -80), light_at(tab, 395, -100)) == (:neither, :neither)
+}
+
+test "a double click turns a puppet round on its rod" {
+  tab = open_theater()
+  expect light_at(tab, 265, -100) == :both
+  point(tab, 395, -100)
+  tab.double_click(screen())
+  wait(1.4s)
+  expect (light_at(tab, 265, -100), light_at(tab, 395, -100)) == (:neither, :both)
+}
+
+test "the wheel swells a shadow around the pointer, and parts it from its twin" {
+  tab = open_theater()
+  drag_shadow(tab, (395, -100), (0, 0))
+  wait(1s)
+  point(tab, 0, 0)
+  tab.pointer_down()
+  for _ in 0..3 { tab.scroll_by(screen(), 0.0, -400.0) }
+  point(tab, 500, -200)
+  wait(0.8s)
+  expect light_at(tab, 500, -200) == :only_blue
+}
+
+fn touch(tab: BrowserTab, finger: Int, x: Int, y: Int) {
+  (across, down) = pixel(tab, x, y)
+  tab.finger_down(screen(), across, down, finger: finger)
+}
+
+fn slide(tab: BrowserTab, finger: Int, x: Int, y: Int) {
+  (across, down) = pixel(tab, x, y)
+  tab.finger_move(screen(), across, down, finger: finger)
+}
+
+test "two fingers work the two rods at once, and an interruption lets go of both" {
+  tab = open_theater()
+  touch(tab, 1, 200, 30)
+  touch(tab, 2, 395, -100)
+  slide(tab, 1, 400, -200)
+  slide(tab, 2, 595, -200)
+  wait(0.8s)
+  expect (light_at(tab, 402, -200), light_at(tab, 595, -200)) == (:neither, :neither)
+
+  tab.cancel_touch()
+  drag_shadow(tab, (595, -200), (595, -100))
+  wait(0.8s)
+  expect (light_at(tab, 402, -100), light_at(tab, 595, -100)) == (:neither, :neither)
+}
