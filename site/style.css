@@ -14,8 +14,65 @@ body {
   background: var(--night);
 }
 
+/* The page is only as wide as lets the screen and the basket both fit in the window's height. */
 main {
-  padding: 0.75rem 1.25rem;
+  display: grid;
+  grid-template:
+    "marquee marquee"
+    "house backstage"
+    "basket puppet" / minmax(0, 1fr) 20.5rem;
+  gap: 0.6rem 1rem;
+  max-width: max(60rem, (100dvh - 18.5rem) * 16 / 9 + 25rem);
+  margin: auto;
+  padding: 0.6rem 1.25rem;
+}
+
+@media (width < 56rem) {
+  main {
+    grid-template: "marquee" "house" "puppet" "basket" "backstage" / minmax(0, 1fr);
+    padding: 0.6rem;
+  }
+}
+
+.marquee { grid-area: marquee; }
+.house { grid-area: house; }
+
+.marquee, .panel > header {
+  display: flex;
+  flex-wrap: wrap;
+  align-items: center;
+  justify-content: space-between;
+  gap: 0.25rem 0.75rem;
+}
+
+.panel {
+  display: grid;
+  align-content: start;
+  gap: 0.35rem;
+  padding: 0.55rem 0.8rem;
+  border: 1px solid var(--edge);
+  border-radius: 10px;
+  background: var(--panel);
+}
+
+/* Each slider has a word at either end. */
+.sliders {
+  display: grid;
+  grid-template-columns: auto minmax(0, 1fr) auto;
+  align-items: center;
+  gap: 0 0.6rem;
+  font-size: 0.8rem;
+}
+
+.sliders input {
+  width: 100%;
+  height: 1.5rem;
+  min-height: 0;
+}
+
+h2 {
+  color: var(--gold);
+  font-size: 1.2rem;
 }
 
 h1 {

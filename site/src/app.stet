@@ -1,10 +1,18 @@
+import widgets/tooltips
+import ./views/basket { Basket }
+import ./views/puppet_panel { PuppetPanel }
 import ./views/screen { Screen }
 
 view Page() {
   <main class="dark">
-    <header>
+    <header class="marquee">
       <h1>"Behind the Cotton Screen"</h1>
     </header>
-    <Screen/>
+    <div class="house">
+      <Screen/>
+    </div>
+    <Basket/>
+    <PuppetPanel/>
+    <tooltips.Tooltips/>
   </main>
 }

@@ -39,3 +39,9 @@ pub fn light_at(tab: BrowserTab, x: Int, y: Int) -> Light {
     if color.b > 40 { :only_blue } else { :neither }
   }
 }
+
+// Nearly all of the red comes from the amber lamp. It's over 200 in full light, and 20 in none.
+pub fn red_at(tab: BrowserTab, x: Int, y: Int) -> Int {
+  (across, down) = pixel(tab, x, y)
+  tab.color_at(screen(), across, down).r
+}

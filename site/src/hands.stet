@@ -1,5 +1,6 @@
 // What each finger or mouse on the screen is holding.
-import ./motion/grips { Grip, grip_at }
+import ./motion/grips { Grip, aim_at_depth, grip_at }
+import ./rules/animal { Animal }
 import ./rules/vector { Vector }
 import ./stage
 
@@ -43,4 +44,9 @@ pub fn push_back(spot: Vector, millimeters: Int) -> Bool {
   stage.steer(hold.grip.animal, aim.with_depth(aim.depth + millimeters))
   pull(hold)
   true
+}
+
+pub fn set_depth(animal: Animal, depth: Int) {
+  stage.steer(animal, aim_at_depth(stage.theater, animal, depth))
+  pull_all()
 }

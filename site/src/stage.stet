@@ -28,6 +28,8 @@ pub fn choose(animal: Animal) {
   @last_chosen = animal
 }
 
+pub fn put_away(animal: Animal) { @theater.troupe.set_on_stage(animal, false) }
+
 pub fn aim_of(animal: Animal) -> Rods { @theater.troupe.puppet(animal).aim }
 pub fn steer(animal: Animal, aim: Rods) { @theater.troupe.steer(animal, aim) }
 pub fn turn_round(animal: Animal) { steer(animal, aim_of(animal).turned_round()) }

@@ -72,3 +72,15 @@ pub fn Grip.pulled_to(self, spot: Vector, theater: Theater) -> Rods {
     }
   }
 }
+
+// Where the rods go to bring a puppet to `depth`. It slides along a ray of light, so the shadow of
+// its face stays in place and doesn't swell off the screen.
+pub fn aim_at_depth(theater: Theater, animal: Animal, depth: Int) -> Rods {
+  lamps = theater.lamps
+  flame = if lamps.brass.is_lit { lamps.brass.flame } else { lamps.silver.flame }
+  from = theater.troupe.puppet(animal).aim
+  to = from.with_depth(depth)
+  face = Vector(0.0, -90.0)
+  spot = Projection { flame, depth: from.depth }.cast(from.shoulder() + face)
+  to.with_shoulder(Projection { flame, depth: to.depth }.trace_back(spot) - face)
+}

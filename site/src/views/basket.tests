@@ -1,0 +1,25 @@
+import test_tabs { css, wait }
+import ../audience { light_at, open_theater, screen }
+
+with test_tabs
+
+test "a puppet comes on once, however often it's picked" {
+  tab = open_theater()
+  tab.click("Fox")
+  tab.click("Fox")
+  expect tab.name_of(screen()) == "The cotton screen, with 6 shadows"
+  expect tab.texts(css(".on-stage")) == ["Fox on stage", "Hare on stage", "Dragon recorded"]
+  expect tab.texts(css(".puppet-panel h2")) == ["Fox"]
+}
+
+test "the controls pass to whoever is left, until the stage is empty" {
+  tab = open_theater()
+  tab.click("Put Hare away")
+  wait(0.4s)
+  expect light_at(tab, 395, -100) == :both
+  expect tab.texts(css(".puppet-panel h2")) == ["Dragon"]
+  expect tab.is_disabled("Turn round") and tab.is_disabled("Distance from the screen")
+  tab.click("Put Dragon away")
+  expect tab.is_visible("Nobody is on stage.")
+  expect tab.name_of(screen()) == "The cotton screen, with 0 shadows"
+}
