@@ -1,4 +1,4 @@
-// Paints how much light the cotton lets through, where white is all of it.
+// Paints the cotton, as a veil to lay over the light.
 import browser
 import random
 import ./pens { Pen }
@@ -13,8 +13,8 @@ pub fn paint_cloth(pen: Pen) {
     height / 2,
     width * 6 / 10,
   )
-  aged.add_color_stop(0, "rgb(255 250 238)")
-  aged.add_color_stop(1, "rgb(214 170 128)")
+  aged.add_color_stop(0, "rgb(90 30 0 / 0)")
+  aged.add_color_stop(1, "rgb(90 30 0 / 0.36)")
   pen.fill_style = aged
   pen.fill_rect(0, 0, width, height)
 
@@ -32,5 +32,5 @@ pub fn paint_cloth(pen: Pen) {
 }
 
 fn thread(thickness: F64) -> Text {
-  "rgb(110 70 30 / {(thickness * thickness * 0.11).to_fixed(3)})"
+  "rgb(90 45 10 / {(thickness * thickness * 0.11).to_fixed(3)})"
 }

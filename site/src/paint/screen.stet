@@ -22,7 +22,16 @@ const pixels_per_mm = F64(width) / screen_width
 // drawn this far off the canvas, and only its shadow is brought back.
 const offstage = 20000.0
 
-pub type ScreenPainter { pen: Pen, light: Pen, cloth: Pen, stencils: List<Stencil> }
+pub type ScreenPainter {
+  pen: Pen,
+  light: Pen,
+  cloth: Pen,
+  glows: List<Glow>,
+  stencils: List<Stencil>,
+}
+
+// A lamp's light with nothing in its way. It's slow to paint, so it's kept until the lamp changes.
+type Glow { pen: Pen, lamp: Lamp? = none }
 
 pub fn ScreenPainter.new(canvas: HTMLCanvasElement, figures: [Figure]) -> ScreenPainter? {
   cloth = try spare_pen(width, height)
@@ -31,45 +40,47 @@ pub fn ScreenPainter.new(canvas: HTMLCanvasElement, figures: [Figure]) -> Screen
     pen: try canvas.get_context("2d"),
     light: try spare_pen(width, height),
     cloth,
+    glows: [Glow { pen: try spare_pen(width, height) }, Glow { pen: try spare_pen(width, height) }],
     stencils: figures.map(figure => Stencil(figure)),
   }
 }
 
-pub fn ScreenPainter.paint(self, theater: Theater) {
+pub fn ScreenPainter.paint(edit self, theater: Theater) {
   @pen.fill_style = "rgb(20 13 16)"
   @pen.fill_rect(0, 0, width, height)
-  shadows = theater.shadows()
   for name in LampName.all {
-    lamp = theater.lamps.named(name)
-    if not lamp.is_lit { continue }
-    paint_glow(@light, lamp)
-    for shadow in shadows {
-      if shadow.lamp == name { @paint_shadow(shadow, theater.pose(shadow.animal)) }
-    }
-
-    @blend(@light, :lighter)
+    if theater.lamps.named(name).is_lit { @add_light(name, theater) }
   }
 
-  @blend(@cloth, :multiply)
+  @pen.draw_image(@cloth.canvas, 0, 0)
 }
 
-fn ScreenPainter.blend(self, layer: Pen, how: GlobalCompositeOperation) {
-  @pen.global_composite_operation = how
-  @pen.draw_image(layer.canvas, 0, 0)
+fn ScreenPainter.add_light(edit self, name: LampName, theater: Theater) {
+  edit glow = @glows[Int(name)]
+  glow.update(theater.lamps.named(name))
+  @light.draw_image(glow.pen.canvas, 0, 0)
+  for shadow in theater.shadows() {
+    if shadow.lamp == name { @paint_shadow(shadow, theater.pose(shadow.animal)) }
+  }
+
+  @pen.global_composite_operation = :lighter
+  @pen.draw_image(@light.canvas, 0, 0)
   @pen.global_composite_operation = :source_over
 }
 
 // The light is brightest straight in front of the flame, and spreads wider from further back.
-fn paint_glow(pen: Pen, lamp: Lamp) {
+fn Glow.update(edit self, lamp: Lamp) {
+  if @lamp == lamp { return }
+  @lamp = lamp
   middle = pixel_of(Vector(F64(lamp.flame.x), 0.0))
   spread = F64(lamp.flame.depth) * 1.2 * pixels_per_mm
-  glow = pen.create_radial_gradient(middle.x, middle.y, 0, middle.x, middle.y, spread)
-  for (distance, brightness) in [(0.0, 1.0), (0.25, 0.94), (0.6, 0.72), (1.0, 0.45)] {
-    glow.add_color_stop(distance, light_of(lamp.glass, brightness: brightness))
+  fade = @pen.create_radial_gradient(middle.x, middle.y, 0, middle.x, middle.y, spread)
+  for (distance, brightness) in [(0.0, 1.0), (0.25, 0.95), (0.6, 0.78), (1.0, 0.5)] {
+    fade.add_color_stop(distance, light_of(lamp.glass, brightness: brightness))
   }
 
-  pen.fill_style = glow
-  pen.fill_rect(0, 0, width, height)
+  @pen.fill_style = fade
+  @pen.fill_rect(0, 0, width, height)
 }
 
 fn ScreenPainter.paint_shadow(self, shadow: Shadow, pose: Pose) {

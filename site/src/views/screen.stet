@@ -47,7 +47,7 @@ fn roll(event: PointerEvent) {
 }
 
 fn keep_painting(canvas: HTMLCanvasElement) {
-  painter = ScreenPainter(canvas, stage.figures) else return
+  var painter = ScreenPainter(canvas, stage.figures) else return
   loop {
     painter.paint(stage.theater)
     painter.ring_hands(stage.theater)
