@@ -10,7 +10,7 @@
   --gold: #f0bd6c;
 }
 
-body {
+body, main {
   background: var(--night);
 }
 
@@ -43,6 +43,7 @@ main {
   align-items: center;
   justify-content: space-between;
   gap: 0.25rem 0.75rem;
+  margin: 0;
 }
 
 .panel {
@@ -70,15 +71,13 @@ main {
   min-height: 0;
 }
 
-h2 {
+h1, h2 {
+  margin: 0;
   color: var(--gold);
-  font-size: 1.2rem;
-}
-
-h1 {
-  color: var(--gold);
-  font-size: 1.75rem;
-  font-style: italic;
+  font-family: var(--font-heading);
   font-weight: 500;
   letter-spacing: 0;
 }
+
+h1 { font-size: 1.85rem; font-style: italic; }
+h2 { font-size: 1.3rem; }

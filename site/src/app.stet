@@ -1,4 +1,5 @@
 import widgets/tooltips
+import ./views/backstage { Backstage }
 import ./views/basket { Basket }
 import ./views/puppet_panel { PuppetPanel }
 import ./views/screen { Screen }
@@ -13,6 +14,7 @@ view Page() {
     </div>
     <Basket/>
     <PuppetPanel/>
+    <Backstage/>
     <tooltips.Tooltips/>
   </main>
 }

@@ -1,10 +1,13 @@
 // The theater that the page shows, and the clock that runs it.
 import ./animals/basket { cut_figure }
+import ./motion/floor_plan { Prop }
 import ./motion/theater { Theater }
 import ./rules/animal { Animal }
+import ./rules/lamps { Lamp, LampName }
 import ./rules/opening { opening_troupe }
 import ./rules/recording { ticks_per_second }
 import ./rules/rods { Rods }
+import ./rules/vector { Vector }
 
 // A hidden tab gets no frames, so a long gap counts as a short one.
 const longest_frame_ms = 250.0
@@ -33,6 +36,9 @@ pub fn put_away(animal: Animal) { @theater.troupe.set_on_stage(animal, false) }
 pub fn aim_of(animal: Animal) -> Rods { @theater.troupe.puppet(animal).aim }
 pub fn steer(animal: Animal, aim: Rods) { @theater.troupe.steer(animal, aim) }
 pub fn turn_round(animal: Animal) { steer(animal, aim_of(animal).turned_round()) }
+
+pub fn set_lamp(name: LampName, lamp: Lamp) { @theater.lamps.named(name) = lamp }
+pub fn carry(prop: Prop, foot: Vector) { prop.carry_to(foot, edit @theater) }
 
 // Ticks come at one rate on every device, so a recording always plays at the speed it was made.
 task keep_time {

@@ -14,7 +14,7 @@ fn jostle(hare_x: Int, depth: Int, is_lit: Bool = true) -> List<Pose> {
   var theater = Theater(figures, troupe)
   theater.lamps.brass.is_lit = is_lit
   theater.lamps.silver.is_lit = false
-  theater.lamps.brass.move_to(800, 1000)
+  theater.lamps.brass = theater.lamps.brass.moved_to(800, 1000)
 
   var poses = List<Pose>()
   for tick in -44..100 {

@@ -29,9 +29,11 @@ pub fn Lamps.named(self, name: LampName) -> edit Lamp {
 }
 
 // A lamp goes as near to this place as its shelf allows.
-pub fn Lamp.move_to(edit self, x: Int, depth: Int) {
-  @flame = Flame {
+pub fn Lamp.moved_to(self, x: Int, depth: Int) -> Lamp {
+  flame = Flame {
     x: x.clamp(-max_across, max_across),
     depth: depth.clamp(min_lamp_depth, max_lamp_depth),
   }
+
+  Lamp { ..self, flame }
 }
