@@ -1,6 +1,8 @@
+import widgets/toasts
 import widgets/tooltips
 import ./views/backstage { Backstage }
 import ./views/basket { Basket }
+import ./views/prompter { Prompter }
 import ./views/puppet_panel { PuppetPanel }
 import ./views/screen { Screen }
 
@@ -11,10 +13,12 @@ view Page() {
     </header>
     <div class="house">
       <Screen/>
+      <Prompter/>
     </div>
     <Basket/>
     <PuppetPanel/>
     <Backstage/>
+    <toasts.ToastList/>
     <tooltips.Tooltips/>
   </main>
 }

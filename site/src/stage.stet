@@ -5,7 +5,7 @@ import ./motion/theater { Theater }
 import ./rules/animal { Animal }
 import ./rules/lamps { Lamp, LampName }
 import ./rules/opening { opening_troupe }
-import ./rules/recording { ticks_per_second }
+import ./rules/recording { Recording, ticks_per_second }
 import ./rules/rods { Rods }
 import ./rules/vector { Vector }
 
@@ -39,6 +39,15 @@ pub fn turn_round(animal: Animal) { steer(animal, aim_of(animal).turned_round())
 
 pub fn set_lamp(name: LampName, lamp: Lamp) { @theater.lamps.named(name) = lamp }
 pub fn carry(prop: Prop, foot: Vector) { prop.carry_to(foot, edit @theater) }
+
+pub fn play_or_pause() { @theater.troupe.set_playing(not @theater.troupe.is_playing) }
+pub fn start_recording(animal: Animal) { @theater.troupe.start_recording(animal) }
+pub fn cancel_recording() { @theater.troupe.cancel_recording() }
+pub fn finish_recording() { _ = @theater.troupe.finish_recording() }
+
+pub fn set_recording(animal: Animal, recording: Recording?) {
+  @theater.troupe.set_recording(animal, recording)
+}
 
 // Ticks come at one rate on every device, so a recording always plays at the speed it was made.
 task keep_time {

@@ -4,6 +4,7 @@ import ../paint/screen { ScreenPainter }
 import ../rules/optics { screen_height, screen_width }
 import ../rules/vector { Vector }
 import ../stage
+import ./prompter { Timer }
 
 pub view Screen() {
   var is_over_shadow = false
@@ -30,6 +31,7 @@ pub view Screen() {
       }
       on.wheel={roll(event)}
     ></canvas>
+    <Timer/>
   </div>
 }
 

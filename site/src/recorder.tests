@@ -1,0 +1,86 @@
+import test_tabs { BrowserTab, css, role, wait }
+import ./audience { drag_shadow, light_at, open_theater }
+
+with test_tabs
+
+fn timer(tab: BrowserTab) -> Text { tab.texts(role(:timer)).join("") }
+
+fn hare_alone() -> BrowserTab {
+  tab = open_theater()
+  tab.click("Put Dragon away")
+  wait(0.4s)
+  tab
+}
+
+test "a recorded leap plays back, and can't be dragged off its path" {
+  set_time_limit(120s)
+  tab = hare_alone()
+  tab.click("Record Hare")
+  expect timer(tab) == "3"
+  wait(3.8s)
+  drag_shadow(tab, (395, -100), (595, -200))
+  wait(1.4s)
+  expect timer(tab) == "2.2 of 30.0 s"
+  tab.click("Finish")
+  expect timer(tab) == "0.0 of 2.2 s"
+
+  wait(1.4s)
+  expect (light_at(tab, 395, -100), light_at(tab, 595, -200)) == (:neither, :both)
+  drag_shadow(tab, (395, -100), (-400, 0))
+  expect tab.has_text(css("#hint"), "Hare keeps to its recording.")
+  wait(1.4s)
+  expect (light_at(tab, 395, -100), light_at(tab, 595, -200)) == (:both, :neither)
+}
+
+test "a second try that's given up leaves the old recording" {
+  tab = open_theater()
+  tab.click("Dragon")
+  tab.click("Record Dragon")
+  (delay, button) = each((0.4s, "Finish"), (3.4s, "Cancel"))
+  wait(delay)
+  tab.click(button)
+  expect timer(tab) == "0.0 of 9.9 s"
+}
+
+test "pausing stops the clock" {
+  tab = open_theater()
+  tab.click("Pause")
+  wait(1.2s)
+  expect timer(tab) == "0.0 of 9.9 s"
+  tab.click("Play")
+  wait(1.2s)
+  expect timer(tab) != "0.0 of 9.9 s"
+}
+
+test "erasing frees the rods, and Undo gives them back to the recording" {
+  tab = open_theater()
+  tab.click("Dragon")
+  tab.click("Erase Dragon’s recording")
+  expect tab.is_enabled("Turn round") and tab.is_disabled("Pause")
+  tab.click("Undo")
+  expect tab.is_disabled("Turn round") and timer(tab) == "0.0 of 9.9 s"
+}
+
+test "Undo never spoils a newer recording" {
+  set_time_limit(120s)
+  tab = open_theater()
+  tab.click("Dragon")
+  tab.click("Erase Dragon’s recording")
+  wait(0.4s)
+  tab.click("Record Dragon")
+  wait(3.4s)
+  for button in each(["Finish", "Undo"], ["Undo", "Finish"]) { tab.click(button) }
+  expect timer(tab) == "0.0 of 0.4 s"
+}
+
+test "a recording that's left running finishes by itself" {
+  set_time_limit(120s)
+  tab = hare_alone()
+  tab.click("Brass lamp")
+  tab.click("Silver lamp")
+  expect tab.is_visible("Both lamps are out. Light one, or say good night.")
+  tab.click("Record Hare")
+  wait(33.4s)
+  expect timer(tab) == "0.0 of 30.0 s"
+  expect tab.texts(css(".on-stage")) == ["Hare recorded"]
+}

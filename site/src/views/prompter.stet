@@ -1,0 +1,73 @@
+// The recording buttons under the screen, and a line that says what to do next.
+import icons { Icon }
+import ../recorder
+import ../rules/recording { max_ticks, ticks_per_second }
+import ../stage
+
+live hint = next_hint()
+
+fn next_hint() -> Text {
+  if recorder.performer is some(performer) {
+    if recorder.is_counting_in { return "Places, please! Take hold of {performer.title}." }
+    return "Recording {performer.title}’s rods. Act your part, and then press Finish."
+  }
+
+  animal = stage.chosen else return "Pick a puppet from the basket."
+  if stage.theater.shadows().is_empty() {
+    return "Both lamps are out. Light one, or say good night."
+  }
+
+  if stage.theater.troupe.follows_recording(animal) {
+    return "{animal.title} keeps to its recording. Jostle it with another puppet, or erase it to take the rods."
+  }
+
+  "Drag {animal.title}’s shadow, or its ringed hand. Scroll on it to make it loom, and double-click to turn it."
+}
+
+pub view Prompter() {
+  <div class="prompter">
+    <button class="primary" disabled={stage.chosen is none} on.click={recorder.start_or_finish()}>
+      if recorder.performer is none {
+        <Icon name={icons.circle_dot}/>"Record {stage.chosen?.title else ""}"
+      } else {
+        <Icon name={icons.square}/>"Finish"
+      }
+    </button>
+    if recorder.performer is none {
+      <Playback/>
+    } else {
+      <button on.click={stage.cancel_recording()}>"Cancel"</button>
+    }
+    <p id="hint" role="status">{@hint}</p>
+  </div>
+}
+
+view Playback() {
+  live is_playing = stage.theater.troupe.is_playing
+
+  <button disabled={stage.theater.troupe.length() == 0} on.click={stage.play_or_pause()}>
+    if @is_playing { <Icon name={icons.pause}/>"Pause" } else { <Icon name={icons.play}/>"Play" }
+  </button>
+  if stage.chosen is some(animal) and stage.theater.troupe.follows_recording(animal) {
+    <button aria-label="Erase {animal.title}’s recording" on.click={recorder.erase(animal)}>
+      <Icon name={icons.eraser}/>"Erase"
+    </button>
+  }
+}
+
+// This lies over the screen, where a performer is looking.
+pub view Timer() {
+  live tick = stage.theater.troupe.tick
+  live is_recording = recorder.performer is not none
+  live length = if @is_recording { max_ticks } else { stage.theater.troupe.length() }
+
+  if recorder.is_counting_in {
+    <div class="count-in" role="timer">"{(-@tick).ceil_div(ticks_per_second)}"</div>
+  } else if @length > 0 {
+    <div class="clock" class.recording={@is_recording} role="timer">
+      "{seconds((@tick + 1).clamp(0, @length))} of {seconds(@length)} s"
+    </div>
+  }
+}
+
+fn seconds(ticks: Int) -> Text { (F64(ticks) / F64(ticks_per_second)).to_fixed(1) }
