@@ -2,15 +2,14 @@ import widgets/toasts
 import widgets/tooltips
 import ./views/backstage { Backstage }
 import ./views/basket { Basket }
+import ./views/marquee { Marquee }
 import ./views/prompter { Prompter }
 import ./views/puppet_panel { PuppetPanel }
 import ./views/screen { Screen }
 
 view Page() {
   <main class="dark">
-    <header class="marquee">
-      <h1>"Behind the Cotton Screen"</h1>
-    </header>
+    <Marquee/>
     <div class="house">
       <Screen/>
       <Prompter/>

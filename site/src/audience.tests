@@ -7,6 +7,7 @@ pub fn screen() -> Text { css("#screen") }
 pub fn open_theater() -> BrowserTab {
   tab = open_tab("/")
   tab.set_frame_rate(5)
+  tab.type("Scenery", "Bare cloth")
   tab
 }
 

@@ -1,5 +1,6 @@
 // The theater that the page shows, and the clock that runs it.
 import ./animals/basket { cut_figure }
+import ./leather/scenery { Scenery }
 import ./motion/floor_plan { Prop }
 import ./motion/theater { Theater }
 import ./rules/animal { Animal }
@@ -15,6 +16,7 @@ const longest_frame_ms = 250.0
 // In the order of `Animal.all`.
 pub var figures = Animal.all.map(cut_figure)
 pub var theater = Theater(@figures, opening_troupe())
+pub var backdrop = Scenery.forest
 
 var last_chosen = Animal.hare
 
@@ -37,6 +39,7 @@ pub fn aim_of(animal: Animal) -> Rods { @theater.troupe.puppet(animal).aim }
 pub fn steer(animal: Animal, aim: Rods) { @theater.troupe.steer(animal, aim) }
 pub fn turn_round(animal: Animal) { steer(animal, aim_of(animal).turned_round()) }
 
+pub fn set_backdrop(choice: Scenery) { @backdrop = choice }
 pub fn set_lamp(name: LampName, lamp: Lamp) { @theater.lamps.named(name) = lamp }
 pub fn carry(prop: Prop, foot: Vector) { prop.carry_to(foot, edit @theater) }
 

@@ -12,7 +12,8 @@ pub fn Cutout.new(pattern: Str, punches: [Punch] = []) -> Cutout {
   Cutout { edge: Outline(pattern), holes: punches.flat_map(punch => punch.holes) }
 }
 
-pub fn Cutout.moved(self, offset: Vector) -> Cutout {
+pub fn Cutout.at(self, x: Int, y: Int) -> Cutout {
+  offset = Vector(F64(x), F64(y))
   Cutout { edge: @edge.moved(offset), holes: @holes.map(hole => hole.moved(offset)) }
 }
 

@@ -62,8 +62,8 @@ pub fn Figure.attach_arms(edit self, forearm: Cutout, back_shoulder: Int = -106)
   @attach(:led_elbow, led, (0, 88), (0, 176), forearm)
 
   x = back_shoulder
-  dangling = @attach(:loose, body, (x, 0), (x, 88), sleeve.moved(point((x, 0))))
-  @attach(:loose, dangling, (x, 88), (x, 190), forearm.moved(point((x, 0))))
+  dangling = @attach(:loose, body, (x, 0), (x, 88), sleeve.at(x, 0))
+  @attach(:loose, dangling, (x, 88), (x, 190), forearm.at(x, 0))
 }
 
 // `shin` is drawn hanging from a knee at (0, 0).
@@ -74,8 +74,8 @@ pub fn Figure.attach_legs(edit self, shin: Cutout, hips: [Int] = [-84, -20]) {
   ])
 
   for x in hips {
-    upper = @attach(:loose, body, (x, 166), (x, 240), thigh.moved(point((x, 166))))
-    @attach(:loose, upper, (x, 240), (x, 325), shin.moved(point((x, 240))))
+    upper = @attach(:loose, body, (x, 166), (x, 240), thigh.at(x, 166))
+    @attach(:loose, upper, (x, 240), (x, 325), shin.at(x, 240))
   }
 }
 

@@ -1,9 +1,17 @@
-// Paints the cotton, as a veil to lay over the light.
+// Paints the cotton and its scenery, as a veil to lay over the light.
 import browser
 import random
+import ../leather/scenery { Scenery }
+import ../rules/optics { screen_width }
 import ./pens { Pen }
 
-pub fn paint_cloth(pen: Pen) {
+pub fn paint_cloth(pen: Pen, scenery: Scenery) {
+  pen.clear_rect(0, 0, pen.canvas.width, pen.canvas.height)
+  weave(pen)
+  pin_up(pen, scenery)
+}
+
+fn weave(pen: Pen) {
   (width, height) = (pen.canvas.width, pen.canvas.height)
   aged = pen.create_radial_gradient(
     width / 2,
@@ -33,4 +41,13 @@ pub fn paint_cloth(pen: Pen) {
 
 fn thread(thickness: F64) -> Text {
   "rgb(90 45 10 / {(thickness * thickness * 0.11).to_fixed(3)})"
+}
+
+fn pin_up(pen: Pen, scenery: Scenery) {
+  zoom = F64(pen.canvas.width) / screen_width
+  pen.save()
+  pen.set_transform(zoom, 0, 0, zoom, pen.canvas.width / 2, pen.canvas.height / 2)
+  pen.fill_style = "rgb(24 8 8 / 0.86)"
+  pen.fill(Path2D(scenery.cutouts().map(piece => piece.path()).join("")))
+  pen.restore()
 }

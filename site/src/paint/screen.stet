@@ -3,6 +3,7 @@
 import browser
 import math { tau }
 import ../leather/figure { Figure }
+import ../leather/scenery { Scenery }
 import ../motion/grips { hand_radius }
 import ../motion/pose { Pose }
 import ../motion/theater { Theater }
@@ -26,6 +27,7 @@ pub type ScreenPainter {
   pen: Pen,
   light: Pen,
   cloth: Pen,
+  scenery_on_cloth: Scenery? = none,
   glows: List<Glow>,
   stencils: List<Stencil>,
 }
@@ -34,18 +36,17 @@ pub type ScreenPainter {
 type Glow { pen: Pen, lamp: Lamp? = none }
 
 pub fn ScreenPainter.new(canvas: HTMLCanvasElement, figures: [Figure]) -> ScreenPainter? {
-  cloth = try spare_pen(width, height)
-  paint_cloth(cloth)
   ScreenPainter {
     pen: try canvas.get_context("2d"),
     light: try spare_pen(width, height),
-    cloth,
+    cloth: try spare_pen(width, height),
     glows: [Glow { pen: try spare_pen(width, height) }, Glow { pen: try spare_pen(width, height) }],
     stencils: figures.map(figure => Stencil(figure)),
   }
 }
 
-pub fn ScreenPainter.paint(edit self, theater: Theater) {
+pub fn ScreenPainter.paint(edit self, theater: Theater, scenery: Scenery) {
+  if replace(edit @scenery_on_cloth, scenery) != scenery { paint_cloth(@cloth, scenery) }
   @pen.fill_style = "rgb(20 13 16)"
   @pen.fill_rect(0, 0, width, height)
   for name in LampName.all {

@@ -51,7 +51,7 @@ fn roll(event: PointerEvent) {
 fn keep_painting(canvas: HTMLCanvasElement) {
   var painter = ScreenPainter(canvas, stage.figures) else return
   loop {
-    painter.paint(stage.theater)
+    painter.paint(stage.theater, stage.backdrop)
     painter.ring_hands(stage.theater)
     _ = await Window.next_frame()
   }
