@@ -10,7 +10,7 @@
   --gold: #f0bd6c;
 }
 
-body, main {
+html, body, main {
   background: var(--night);
 }
 

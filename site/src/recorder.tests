@@ -1,5 +1,5 @@
 import test_tabs { BrowserTab, css, role, wait }
-import ./audience { drag_shadow, light_at, open_theater }
+import ./audience { drag_shadow, light_at, open_theater, screen }
 
 with test_tabs
 
@@ -44,6 +44,7 @@ test "a second try that's given up leaves the old recording" {
 
 test "pausing stops the clock" {
   tab = open_theater()
+  expect tab.bounding_box(role(:timer)).overlaps(tab.bounding_box(screen()))
   tab.click("Pause")
   wait(1.2s)
   expect timer(tab) == "0.0 of 9.9 s"

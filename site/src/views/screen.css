@@ -1,4 +1,5 @@
 .proscenium {
+  position: relative;
   padding: 11px;
   border-radius: 8px;
   background:
