@@ -13,10 +13,10 @@ pub const body = 0
 // A joint with no spring hangs by its weight, and can go all the way round. One with a spring bends
 // by up to `give` radians. The last two are the arm that follows the hand rod.
 pub table Joint | spring: F64 | friction: F64 | give: F64 {
-  held          | 170.0       | 11.0          | 0.45
+  held          | 100.0       | 9.0           | 0.45
   nodding       | 110.0       | 6.0           | 0.5
-  wagging       | 45.0        | 3.0           | 1.2
-  loose         | 0.0         | 1.1           | 0.0
+  wagging       | 50.0        | 4.5           | 0.9
+  loose         | 0.0         | 2.0           | 0.0
   led_shoulder  | 0.0         | 0.0           | 0.0
   led_elbow     | 0.0         | 0.0           | 0.0
 }

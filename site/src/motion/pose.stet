@@ -1,15 +1,15 @@
 // How a puppet's joints swing. A pose reads the rods, and has no way to move them. It lies in the
 // puppet's own plane, measured from the shoulder, with x toward the puppet's front.
 import math { pi, tau }
-import ../leather/figure { Bone, Figure, arm_bone }
+import ../leather/figure { Bone, Figure, arm_bone, body }
 import ../rules/recording { ticks_per_second }
 import ../rules/rods { Rods }
 import ../rules/vector { Vector }
 
 const tick_seconds = 1.0 / F64(ticks_per_second)
 
-// This is under half of the real thing, which lets the eye follow a limb as it whirls.
-const gravity = Vector(0.0, 4200.0)
+// This is gentler than the real thing, which lets the eye follow a limb as it whirls.
+const gravity = Vector(0.0, 5600.0)
 const max_spin = 28.0
 
 // The share of a jolt that gets through a joint with a spring.
@@ -74,6 +74,22 @@ pub fn Pose.follow(edit self, rods: Rods) {
       :loose => limb.dangle(flung_out - jolt)
       :held | :nodding | :wagging => limb.wobble(flung_out - jolt, parent)
     }
+  }
+}
+
+// The speed of whichever rod is moving faster.
+pub fn Pose.rod_speed(self) -> F64 {
+  arm = @limbs.first_where(limb => limb.bone.joint == :led_elbow) else panic("no hand is led")
+  max(@limbs[body].pin_velocity.length(), arm.velocity_at(arm.tip()).length())
+}
+
+// A blow passes through each pin in turn, weaker each time, until it rocks the body on its rod.
+pub fn Pose.knock(edit self, limb: Size, point: Vector, blow: Vector) {
+  var next: Size? = limb, share = 1.0
+  while next is some(number) {
+    @limbs[number].push(point, blow * share)
+    next = @limbs[number].bone.parent
+    share *= 0.6
   }
 }
 

@@ -4,13 +4,20 @@ import ../rules/shadows { Shadow }
 import ../rules/vector { Vector }
 import ./pose { Pose }
 
-// How much of an impact's speed a limb takes, and how hard it's pressed away by an overlap.
+// How much of an impact's speed a limb takes, and how fast it's pressed away by an overlap.
 const bounce = 0.9
 const firmness = 2.0
 const max_overlap = 30.0
 
 // A round patch of a shadow, cast by `point` of a limb. The rest is measured on the screen.
-data Patch { limb: Size, point: Vector, spot: Vector, radius: F64, velocity: Vector }
+data Patch {
+  limb: Size,
+  point: Vector,
+  spot: Vector,
+  radius: F64,
+  velocity: Vector,
+  rod_speed: F64,
+}
 
 // `away` is the direction in which a patch is pushed, and `speed` is how fast it was hit.
 data Contact { away: Vector, speed: F64, overlap: F64 }
@@ -27,7 +34,7 @@ pub fn quarrel(shadows: [Shadow], edit poses: List<Pose>) -> F64 {
       for patch in patches[mine] {
         contact = patch.deepest_contact(patches[theirs]) else continue
         blow = contact.blow_to(shadow) * share * share
-        poses[Int(shadow.animal)].limbs[patch.limb].push(patch.point, blow)
+        poses[Int(shadow.animal)].knock(patch.limb, patch.point, blow)
         hardest = max(hardest, contact.speed)
       }
     }
@@ -39,6 +46,7 @@ pub fn quarrel(shadows: [Shadow], edit poses: List<Pose>) -> F64 {
 fn patches_of(shadow: Shadow, pose: Pose) -> List<Patch> {
   scale = shadow.projection.scale()
   breadth = shadow.rods.breadth()
+  rod_speed = pose.rod_speed() * scale
   var patches = List<Patch>()
   for number, limb in pose.limbs {
     for point in [(limb.pin + limb.tip()) / 2.0, limb.tip()] {
@@ -49,6 +57,7 @@ fn patches_of(shadow: Shadow, pose: Pose) -> List<Patch> {
         spot: shadow.spot_of(point),
         radius: limb.bone.girth * scale * breadth.abs().sqrt(),
         velocity: Vector(velocity.x * breadth, velocity.y),
+        rod_speed,
       })
     }
   }
@@ -64,7 +73,11 @@ fn Patch.deepest_contact(self, others: [Patch]) -> Contact? {
     overlap = @radius + other.radius - distance
     if distance == 0.0 or overlap <= (deepest?.overlap else 0.0) { continue }
     away = apart / distance
-    deepest = Contact { away, speed: max(0.0, (other.velocity - @velocity).dot(away)), overlap }
+    closing = max(0.0, (other.velocity - @velocity).dot(away))
+    speed = closing * bounce + min(overlap, max_overlap) * firmness
+
+    // No blow is faster than the rods, or a heap of limbs would keep each other flailing for ever.
+    deepest = Contact { away, speed: min(speed, @rod_speed + other.rod_speed), overlap }
   }
 
   deepest
@@ -72,6 +85,5 @@ fn Patch.deepest_contact(self, others: [Patch]) -> Contact? {
 
 // The blow as the puppet feels it, so a giant shadow is hardly bothered by a small one.
 fn Contact.blow_to(self, shadow: Shadow) -> Vector {
-  strength = (@speed * bounce + min(@overlap, max_overlap) * firmness) / shadow.projection.scale()
-  Vector(@away.x * shadow.rods.breadth(), @away.y) * strength
+  Vector(@away.x * shadow.rods.breadth(), @away.y) * (@speed / shadow.projection.scale())
 }

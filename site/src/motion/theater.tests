@@ -52,3 +52,14 @@ test "a puppet right behind another does nothing to it, if its shadow falls else
 test "there are no quarrels in the dark" {
   expect widest_gap(jostle(0, 0, is_lit: false), jostle(-700, 0)) == 0.0
 }
+
+test "puppets that are left in a heap calm down" {
+  gap = each(0, 30, 90, 200)
+  var troupe = Troupe(animal => Rods { x: Int(animal) * gap - 400, depth: Int(animal) * 60 })
+  for animal in Animal.all { troupe.set_on_stage(animal, true) }
+  var theater = Theater(figures, troupe)
+  theater.troupe.steer(:fox, Rods { x: -200 })
+  for _ in 0..600 { theater.advance() }
+  for _ in 0..60 { expect theater.advance() == 0.0 }
+  for limb in theater.poses.flat_map(pose => pose.limbs) { expect limb.spin.abs() < 0.1 }
+}

@@ -6,11 +6,11 @@ import ./troupe { Troupe }
 import ./vector { Vector }
 
 table entrance(animal: Animal) -> Rods {
-  :fox      => Rods { x: -380, y: 30, depth: 40 }
+  :fox      => Rods { x: -30, y: 30, depth: 30 }
   :hare     => Rods { x: 330, y: 20, depth: 10, turn: 180, hand_x: 130, hand_y: 10 }
-  :rooster  => Rods { x: 20, y: 20, depth: 80, turn: 180 }
-  :monkey   => Rods { x: 520, y: -110, depth: 60, turn: 180 }
-  :elephant => Rods { x: -160, y: -100, depth: 100 }
+  :rooster  => Rods { x: -480, y: 30, depth: 20 }
+  :monkey   => Rods { x: 520, y: -110, depth: 40, turn: 180 }
+  :elephant => Rods { x: -160, y: -100, depth: 70 }
   :dragon   => Rods { x: -230, y: -50, depth: 220, hand_x: 140, hand_y: 20 }
 }
 
