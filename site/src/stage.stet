@@ -4,19 +4,20 @@ import ./leather/scenery { Scenery }
 import ./motion/floor_plan { Prop }
 import ./motion/theater { Theater }
 import ./rules/animal { Animal }
+import ./rules/keepsake { Arrangement, gather_troupe, places_of }
 import ./rules/lamps { Lamp, LampName }
-import ./rules/opening { opening_troupe }
 import ./rules/recording { Recording, ticks_per_second }
 import ./rules/rods { Rods }
 import ./rules/vector { Vector }
+import ./trunk
 
 // A hidden tab gets no frames, so a long gap counts as a short one.
 const longest_frame_ms = 250.0
 
 // In the order of `Animal.all`.
 pub var figures = Animal.all.map(cut_figure)
-pub var theater = Theater(@figures, opening_troupe())
-pub var backdrop = Scenery.forest
+pub var theater = unpack_theater()
+pub var backdrop = trunk.arrangement().scenery
 
 var last_chosen = Animal.hare
 
@@ -25,6 +26,24 @@ pub live chosen: Animal? = if @theater.troupe.puppet(@last_chosen).is_on_stage {
   @last_chosen
 } else {
   @theater.troupe.on_stage().first()
+}
+
+fn unpack_theater() -> Theater {
+  kept = trunk.arrangement()
+  Theater(@figures, gather_troupe(kept.places, trunk.performances()), lamps: kept.lamps)
+}
+
+live arrangement = Arrangement {
+  places: places_of(@theater.troupe),
+  lamps: @theater.lamps,
+  scenery: @backdrop,
+}
+
+task save_once_still {
+  restart on @arrangement
+
+  await sleep(300ms)
+  trunk.save_arrangement(@arrangement)
 }
 
 // Brings the puppet on, if it's in the basket.
@@ -46,10 +65,15 @@ pub fn carry(prop: Prop, foot: Vector) { prop.carry_to(foot, edit @theater) }
 pub fn play_or_pause() { @theater.troupe.set_playing(not @theater.troupe.is_playing) }
 pub fn start_recording(animal: Animal) { @theater.troupe.start_recording(animal) }
 pub fn cancel_recording() { @theater.troupe.cancel_recording() }
-pub fn finish_recording() { _ = @theater.troupe.finish_recording() }
+
+pub fn finish_recording() {
+  animal = @theater.troupe.finish_recording() else return
+  trunk.save_recording(animal, @theater.troupe.puppet(animal).recording)
+}
 
 pub fn set_recording(animal: Animal, recording: Recording?) {
   @theater.troupe.set_recording(animal, recording)
+  trunk.save_recording(animal, recording)
 }
 
 // Ticks come at one rate on every device, so a recording always plays at the speed it was made.

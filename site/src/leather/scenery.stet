@@ -1,5 +1,6 @@
 // Scenery is pinned flat on the cloth, so it looks the same wherever the lamps are. It's measured
 // in millimeters from the middle of the screen.
+import json { Json }
 import ./cutout { Cutout }
 import ./punches { crescent, diamond, dot, flower, leaf, slit, star }
 
@@ -9,6 +10,8 @@ pub table Scenery | title: Str {
   sea             | "High seas"
   bare            | "Bare cloth"
 }
+
+pub Scenery is Json
 
 pub fn Scenery.cutouts(self) -> List<Cutout> {
   match self {

@@ -9,9 +9,9 @@ import ./quarrel { quarrel }
 // All that's behind the screen. The poses are in the order of `Animal.all`.
 pub data Theater { lamps: Lamps, troupe: Troupe, poses: List<Pose> }
 
-pub fn Theater.new(figures: [Figure], take troupe: Troupe) -> Theater {
+pub fn Theater.new(figures: [Figure], take troupe: Troupe, lamps: Lamps = Lamps {}) -> Theater {
   poses = Animal.all.map(animal => Pose(figures[Int(animal)], troupe.puppet(animal).rods))
-  Theater { lamps: Lamps {}, troupe, poses }
+  Theater { lamps, troupe, poses }
 }
 
 pub fn Theater.pose(self, animal: Animal) -> read Pose { @poses[Int(animal)] }

@@ -1,3 +1,5 @@
+import json { Json }
+
 pub table Animal | title: Str {
   fox            | "Fox"
   hare           | "Hare"
@@ -6,5 +8,7 @@ pub table Animal | title: Str {
   elephant       | "Elephant"
   dragon         | "Dragon"
 }
+
+pub Animal is Json
 
 pub const animal_count = Animal.all.size

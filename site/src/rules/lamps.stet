@@ -1,3 +1,4 @@
+import json { Json }
 import ./optics { Flame, max_across, max_lamp_depth, min_lamp_depth }
 
 // The lamps go by their metals, since either can be carried past the other.
@@ -14,9 +15,11 @@ pub table Glass | red: Int | green: Int | blue: Int {
   moon          | 24       | 68         | 104
 }
 
-pub data Lamp { flame: Flame, glass: Glass, is_lit: Bool = true }
+pub Glass is Json
 
-pub data Lamps {
+pub data Lamp is Json { flame: Flame, glass: Glass, is_lit: Bool = true }
+
+pub data Lamps is Json {
   brass: Lamp = Lamp { flame: Flame { x: -140, depth: 1050 }, glass: :amber },
   silver: Lamp = Lamp { flame: Flame { x: 140, depth: 1200 }, glass: :moon },
 }

@@ -2,10 +2,9 @@
 import ./animal { Animal }
 import ./recording { Frames, Recording }
 import ./rods { Rods }
-import ./troupe { Troupe }
 import ./vector { Vector }
 
-table entrance(animal: Animal) -> Rods {
+pub table entrance(animal: Animal) -> Rods {
   :fox      => Rods { x: -30, y: 30, depth: 30 }
   :hare     => Rods { x: 330, y: 20, depth: 10, turn: 180, hand_x: 130, hand_y: 10 }
   :rooster  => Rods { x: -480, y: 30, depth: 20 }
@@ -30,15 +29,7 @@ const dragon_cues = [
   (90, entrance(:dragon)),
 ]
 
-pub fn opening_troupe() -> Troupe {
-  var troupe = Troupe(entrance)
-  troupe.set_on_stage(:hare, true)
-  troupe.set_on_stage(:dragon, true)
-  troupe.set_recording(:dragon, dragon_dance())
-  troupe
-}
-
-fn dragon_dance() -> Recording {
+pub fn dragon_dance() -> Recording {
   var frames = List<Rods>(), from = entrance(:dragon)
   for (ticks, to) in dragon_cues {
     for tick in 0..ticks {

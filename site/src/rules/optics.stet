@@ -2,6 +2,7 @@
 //
 // Lengths are in millimeters. x and y are measured right and down from the middle of the screen,
 // and a depth is a distance behind it. The flames are level with the middle of the screen.
+import json { Json }
 import ./vector { Vector }
 
 pub const screen_width = 1600.0
@@ -19,7 +20,7 @@ pub type Across = Int where -max_across <= it <= max_across
 pub type PuppetDepth = Int where 0 <= it <= max_puppet_depth
 pub type LampDepth = Int where min_lamp_depth <= it <= max_lamp_depth
 
-pub data Flame { x: Across, depth: LampDepth }
+pub data Flame is Json { x: Across, depth: LampDepth }
 
 // What one flame does to anything that's held at one depth.
 pub data Projection { flame: Flame, depth: PuppetDepth }

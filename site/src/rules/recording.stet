@@ -1,5 +1,6 @@
 // A performance: where one puppet's rods were at each tick. It holds nothing about the loose limbs,
 // and has no method that changes it.
+import json { Json }
 import ./rods { Rods }
 
 pub const ticks_per_second = 60
@@ -8,6 +9,8 @@ pub const max_ticks = 30 * ticks_per_second
 pub type Frames = List<Rods> where 1 <= it.size <= max_ticks
 
 pub type Recording { pub readonly frames: Frames }
+
+pub Recording is Json
 
 pub fn Recording.new(take frames: Frames) -> Recording {
   claim result.frames == frames

@@ -1,5 +1,6 @@
 // The two rods that a puppeteer holds. They're kept in whole millimeters and degrees, so that a
 // recording of them can be compared and saved exactly.
+import json { Json }
 import ./optics { Across, PuppetDepth, max_across, max_puppet_depth }
 import ./vector { Vector }
 
@@ -13,7 +14,7 @@ pub type Reach = Int where -max_reach <= it <= max_reach
 // A puppet faces right at 0 degrees, is edgewise to the screen at 90, and faces left at 180.
 pub type Turn = Int where 0 <= it <= half_turn
 
-pub data Rods {
+pub data Rods is Json {
   // The body rod holds the puppet by its shoulder.
   x: Across = 0,
   y: Height = 0,

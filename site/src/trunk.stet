@@ -1,0 +1,23 @@
+// Keeps the show in the browser. The recordings have a slot to themselves, and are saved a puppet
+// at a time, so that moving a lamp or recording someone else in another tab can't lose one.
+import storage
+import ./rules/animal { Animal }
+import ./rules/keepsake { Arrangement, Performance, opening_performances }
+import ./rules/recording { Recording }
+
+live arrangement_slot = storage.slot("arrangement", Arrangement {})
+live performance_slot = storage.slot("performances", opening_performances())
+
+pub fn arrangement() -> Arrangement { @arrangement_slot.value }
+pub fn performances() -> List<Performance> { @performance_slot.value }
+
+pub fn save_arrangement(latest: Arrangement) {
+  if latest != arrangement() { @arrangement_slot.set(latest) }
+}
+
+pub fn save_recording(animal: Animal, latest: Recording?) {
+  @performance_slot.change(kept => {
+    kept.retain(performance => performance.animal != animal)
+    if latest is some(recording) { kept.push(Performance { animal, recording }) }
+  })
+}
