@@ -1,5 +1,6 @@
 import widgets/toasts
 import widgets/tooltips
+import ./commands
 import ./views/backstage { Backstage }
 import ./views/basket { Basket }
 import ./views/marquee { Marquee }
@@ -8,7 +9,7 @@ import ./views/puppet_panel { PuppetPanel }
 import ./views/screen { Screen }
 
 view Page() {
-  <main class="dark">
+  <main class="dark" on.keydown={commands.press(event)}>
     <Marquee/>
     <div class="house">
       <Screen/>

@@ -1,13 +1,21 @@
+import icons { Icon }
 import ../leather/scenery { Scenery }
 import ../stage
+import ./help { Help }
 
 pub view Marquee() {
+  var shows_help = false
+
   <header class="marquee">
     <h1>"Behind the Cotton Screen"</h1>
     <div class="row">
       <select aria-label="Scenery" value={stage.backdrop} on.change={stage.set_backdrop(value)}>
         for choice in Scenery.all { <option value={choice.name}>{choice.title}</option> }
       </select>
+      <button class="ghost" on.click={@shows_help = true}>
+        <Icon name={icons.book_open}/>"Help"
+      </button>
     </div>
   </header>
+  if @shows_help { <Help on.close={@shows_help = false}/> }
 }

@@ -1,0 +1,68 @@
+// The keyboard can run a whole show, or be a second pair of hands beside the mouse.
+import browser
+import widgets/shortcuts { Command }
+import ./hands
+import ./recorder
+import ./rules/vector { Vector }
+import ./stage
+
+// How many millimeters one press moves a rod.
+const nudge = 40
+
+pub type Cue =
+  | body(x: Int, y: Int)
+  | hand(x: Int, y: Int)
+  | depth(Int)
+  | turn
+  | record
+  | cancel
+  | pause
+
+pub const commands: List<Command<Cue>> = [
+  Command { id: :body(-1, 0), label: "Move left", keys: "left" },
+  Command { id: :body(1, 0), label: "Move right", keys: "right" },
+  Command { id: :body(0, -1), label: "Move up", keys: "up" },
+  Command { id: :body(0, 1), label: "Move down", keys: "down" },
+  Command { id: :hand(-1, 0), label: "Hand left", keys: "a" },
+  Command { id: :hand(1, 0), label: "Hand right", keys: "d" },
+  Command { id: :hand(0, -1), label: "Hand up", keys: "w" },
+  Command { id: :hand(0, 1), label: "Hand down", keys: "s" },
+  Command { id: :depth(1), label: "Toward the lamps", keys: "e" },
+  Command { id: :depth(-1), label: "Toward the screen", keys: "q" },
+  Command { id: :turn, label: "Turn round", keys: "t" },
+  Command { id: :record, label: "Record, or finish", keys: "r" },
+  Command { id: :cancel, label: "Cancel a recording", keys: "escape" },
+  Command { id: :pause, label: "Pause, or play", keys: "p" },
+]
+
+var listener = shortcuts.Listener()
+
+pub fn press(event: KeyEvent) {
+  // A slider that has the focus keeps its arrow keys.
+  if event.key.starts_with("Arrow") and document.query_selector("[type=range]:focus") is not none {
+    return
+  }
+
+  cue = @listener.press(event, commands) else return
+  if event.repeat and cue is :turn | :record | :pause { return }
+  obey(cue)
+}
+
+fn obey(cue: Cue) {
+  animal = stage.chosen else return
+  aim = stage.aim_of(animal)
+  match cue {
+    :body(x, y) => stage.steer(animal, aim.with_shoulder(aim.shoulder() + step(x, y)))
+    :hand(x, y) => {
+      forward = if aim.faces_left() { -x } else { x }
+      stage.steer(animal, aim.with_hand(aim.hand() + step(forward, y)))
+    }
+    :depth(way) => hands.set_depth(animal, aim.depth + way * nudge)
+    :turn => stage.turn_round(animal)
+    :record => recorder.start_or_finish()
+    :cancel => stage.cancel_recording()
+    :pause => stage.play_or_pause()
+  }
+}
+
+fn step(x: Int, y: Int) -> Vector { Vector(F64(x * nudge), F64(y * nudge)) }

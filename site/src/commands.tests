@@ -1,0 +1,46 @@
+import test_tabs { role, wait }
+import ./audience { light_at, open_theater }
+
+with test_tabs
+
+test "held keys walk the chosen puppet, and lead its hand the way that they point" {
+  tab = open_theater()
+  tab.click("Put Dragon away")
+  tab.key_down("right")
+  for _ in 0..4 { tab.key_repeat("right") }
+  tab.key_up("right")
+  for key in ["up", "d", "w", "w", "w"] { tab.press(key) }
+  wait(1.4s)
+  expect (light_at(tab, 595, -140), light_at(tab, 442, -130)) == (:neither, :neither)
+  expect light_at(tab, 400, -10) == :both
+}
+
+test "holding R or T does it once" {
+  tab = open_theater()
+  tab.click("Hare")
+  for key in ["r", "t"] {
+    tab.key_down(key)
+    tab.key_repeat(key)
+    tab.key_up(key)
+  }
+
+  expect tab.is_visible("Finish") and tab.value("Turn") == "180"
+  tab.press("escape")
+  expect tab.is_visible("Record Hare")
+}
+
+test "a slider keeps its arrow keys, and passes on the rest" {
+  tab = open_theater()
+  tab.press_in("Distance from the screen", "right")
+  expect tab.value("Distance from the screen") == "20"
+  for key in ["e", "e", "q"] { tab.press(key) }
+  expect tab.value("Distance from the screen") == "60"
+}
+
+test "the help lists the keys" {
+  tab = open_theater()
+  tab.click("Help")
+  expect tab.has_text(role(:dialog), "Toward the lamps")
+  tab.click("On with the show")
+  expect tab.count(role(:dialog)) == 0
+}
