@@ -3,6 +3,7 @@ import ./animals/basket { cut_figure }
 import ./leather/scenery { Scenery }
 import ./motion/floor_plan { Prop }
 import ./motion/theater { Theater }
+import ./orchestra
 import ./rules/animal { Animal }
 import ./rules/keepsake { Arrangement, gather_troupe, places_of }
 import ./rules/lamps { Lamp, LampName }
@@ -84,7 +85,7 @@ task keep_time {
     ticks_due += min(now - last_frame, longest_frame_ms) * F64(ticks_per_second) / 1000.0
     last_frame = now
     while ticks_due > 0.5 {
-      @theater.advance()
+      orchestra.clack(@theater.advance())
       ticks_due -= 1.0
     }
   }

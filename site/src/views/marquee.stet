@@ -1,5 +1,6 @@
 import icons { Icon }
 import ../leather/scenery { Scenery }
+import ../orchestra
 import ../stage
 import ./help { Help }
 
@@ -12,6 +13,9 @@ pub view Marquee() {
       <select aria-label="Scenery" value={stage.backdrop} on.change={stage.set_backdrop(value)}>
         for choice in Scenery.all { <option value={choice.name}>{choice.title}</option> }
       </select>
+      <button class="ghost" aria-pressed={orchestra.is_on} on.click={orchestra.toggle()}>
+        <Icon name={if orchestra.is_on { icons.volume_2 } else { icons.volume_x }}/>"Sound"
+      </button>
       <button class="ghost" on.click={@shows_help = true}>
         <Icon name={icons.book_open}/>"Help"
       </button>
