@@ -34,6 +34,16 @@ main {
   }
 }
 
+main.lights-down {
+  grid-template: "marquee" "house" / minmax(0, 1fr);
+  max-width: max(34rem, (100dvh - 8.5rem) * 16 / 9 + 3.5rem);
+}
+
+.lights-down :is(.marquee, .prompter) { opacity: 0.55; transition: opacity 0.3s; }
+.lights-down :is(.marquee, .prompter):is(:hover, :has(:focus-visible)) { opacity: 1; }
+.lights-down :is(#hint, .clock:not(.recording)) { display: none; }
+
+.marquee .row { gap: 0.25rem; }
 .marquee { grid-area: marquee; }
 .house { grid-area: house; }
 

@@ -9,15 +9,20 @@ import ./views/puppet_panel { PuppetPanel }
 import ./views/screen { Screen }
 
 view Page() {
-  <main class="dark" on.keydown={commands.press(event)}>
-    <Marquee/>
+  // With the house lights down, the screen fills the window.
+  var are_lights_down = false
+
+  <main class="dark" class.lights-down={@are_lights_down} on.keydown={commands.press(event)}>
+    <Marquee are_lights_down={edit @are_lights_down}/>
     <div class="house">
-      <Screen/>
+      <Screen shows_rings={not @are_lights_down}/>
       <Prompter/>
     </div>
-    <Basket/>
-    <PuppetPanel/>
-    <Backstage/>
+    if not @are_lights_down {
+      <Basket/>
+      <PuppetPanel/>
+      <Backstage/>
+    }
     <toasts.ToastList/>
     <tooltips.Tooltips/>
   </main>

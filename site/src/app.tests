@@ -1,5 +1,5 @@
-import test_tabs { wait }
-import ./audience { light_at, open_theater, red_at, screen }
+import test_tabs { css, wait }
+import ./audience { drag_shadow, light_at, open_theater, red_at, screen }
 
 with test_tabs
 
@@ -17,4 +17,23 @@ test "new scenery takes the place of the old" {
   tab.type("Scenery", "High seas")
   wait(0.4s)
   expect red_at(tab, 790, 4) > 110
+}
+
+test "with the lights down, the screen is larger and the puppets still move" {
+  tab = open_theater()
+  tab.click("Lights down")
+  box = tab.bounding_box(screen())
+  expect box.width > 1100.0 and box.y + box.height < 800.0
+  expect not tab.is_visible("Backstage")
+  drag_shadow(tab, (395, -100), (595, -200))
+  wait(1s)
+  expect light_at(tab, 595, -200) == :neither
+  tab.click("Lights up")
+  expect tab.is_visible("Backstage")
+}
+
+test "the page fits a phone" {
+  tab = open_theater()
+  tab.resize(360, 740)
+  expect not tab.overflows_horizontally(css("html"))
 }

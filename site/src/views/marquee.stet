@@ -4,7 +4,7 @@ import ../orchestra
 import ../stage
 import ./help { Help }
 
-pub view Marquee() {
+pub view Marquee(edit are_lights_down: Bool) {
   var shows_help = false
 
   <header class="marquee">
@@ -18,6 +18,10 @@ pub view Marquee() {
       </button>
       <button class="ghost" on.click={@shows_help = true}>
         <Icon name={icons.book_open}/>"Help"
+      </button>
+      <button on.click={@are_lights_down = not @are_lights_down}>
+        <Icon name={if @are_lights_down { icons.sun } else { icons.moon_star }}/>
+        if @are_lights_down { "Lights up" } else { "Lights down" }
       </button>
     </div>
   </header>

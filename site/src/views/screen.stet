@@ -6,9 +6,19 @@ import ../rules/vector { Vector }
 import ../stage
 import ./prompter { Timer }
 
-pub view Screen() {
+pub view Screen(shows_rings: Bool) {
   var is_over_shadow = false
   live shadow_count = stage.theater.shadows().size
+  live has_rings = shows_rings
+
+  fn keep_painting(canvas: HTMLCanvasElement) {
+    var painter = ScreenPainter(canvas, stage.figures) else return
+    loop {
+      painter.paint(stage.theater, stage.backdrop)
+      if @has_rings { painter.ring_hands(stage.theater) }
+      _ = await Window.next_frame()
+    }
+  }
 
   <div class="proscenium">
     <canvas
@@ -46,13 +56,4 @@ fn spot_under(event: PointerEvent) -> Vector {
 fn roll(event: PointerEvent) {
   millimeters = (-event.dy / 2.0).round().to_int_clamped(-200, 200)
   if hands.push_back(spot_under(event), millimeters) { event.prevent_default() }
-}
-
-fn keep_painting(canvas: HTMLCanvasElement) {
-  var painter = ScreenPainter(canvas, stage.figures) else return
-  loop {
-    painter.paint(stage.theater, stage.backdrop)
-    painter.ring_hands(stage.theater)
-    _ = await Window.next_frame()
-  }
 }
