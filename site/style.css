@@ -20,9 +20,10 @@ main {
   grid-template:
     "marquee marquee"
     "house backstage"
+    "basket backstage" 1fr
     "basket puppet" / minmax(0, 1fr) 20.5rem;
   gap: 0.6rem 1rem;
-  max-width: max(60rem, (100dvh - 18.5rem) * 16 / 9 + 25rem);
+  max-width: max(64rem, (100dvh - 18.5rem) * 16 / 9 + 25rem);
   margin: auto;
   padding: 0.6rem 1.25rem;
 }
@@ -43,7 +44,6 @@ main.lights-down {
 .lights-down :is(.marquee, .prompter):is(:hover, :has(:focus-visible)) { opacity: 1; }
 .lights-down :is(#hint, .clock:not(.recording)) { display: none; }
 
-.marquee .row { gap: 0.25rem; }
 .marquee { grid-area: marquee; }
 .house { grid-area: house; }
 

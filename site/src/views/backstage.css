@@ -5,7 +5,7 @@
 
 canvas {
   width: 100%;
-  max-width: 26rem;
+  max-width: clamp(12.5rem, 100dvh - 30rem, 26rem);
   height: auto;
   margin: auto;
   border-radius: 6px;

@@ -2,6 +2,7 @@ ul {
   display: grid;
   grid-area: basket;
   grid-template-columns: repeat(6, 1fr);
+  align-content: start;
   gap: 0.5rem;
   margin: 0;
   padding: 0;

@@ -14,10 +14,10 @@ pub view Marquee(edit are_lights_down: Bool) {
         for choice in Scenery.all { <option value={choice.name}>{choice.title}</option> }
       </select>
       <button class="ghost" aria-pressed={orchestra.is_on} on.click={orchestra.toggle()}>
-        <Icon name={if orchestra.is_on { icons.volume_2 } else { icons.volume_x }}/>"Sound"
+        <Icon name={if orchestra.is_on { icons.volume_2 } else { icons.volume_x }}/><span>"Sound"</span>
       </button>
       <button class="ghost" on.click={@shows_help = true}>
-        <Icon name={icons.book_open}/>"Help"
+        <Icon name={icons.book_open}/><span>"Help"</span>
       </button>
       <button on.click={@are_lights_down = not @are_lights_down}>
         <Icon name={if @are_lights_down { icons.sun } else { icons.moon_star }}/>
