@@ -37,3 +37,17 @@ test "the page fits a phone" {
   tab.resize(360, 740)
   expect not tab.overflows_horizontally(css("html"))
 }
+
+test "the show waits to be played, for someone who asks for less motion" {
+  tab = open_theater()
+  tab.set_reduced_motion(true)
+  tab.reload()
+  expect tab.is_enabled("Play")
+}
+
+test "a small child can press anything" {
+  set_time_limit(180s)
+  tab = open_theater()
+  tab.set_frame_rate(1)
+  tab.run_random_steps(40)
+}

@@ -1,5 +1,6 @@
 // What each finger or mouse on the screen is holding.
 import ./motion/grips { Grip, aim_at_depth, grip_at }
+import ./recorder
 import ./rules/animal { Animal }
 import ./rules/vector { Vector }
 import ./stage
@@ -13,7 +14,9 @@ pub fn grip_under(spot: Vector) -> Grip? { grip_at(stage.theater, stage.figures,
 
 pub fn grab(pointer: Int, spot: Vector) {
   grip = grip_under(spot) else return
-  stage.choose(grip.animal)
+
+  // In a scuffle it's easy to catch the wrong shadow, which mustn't take the keys from a performer.
+  if recorder.performer is none { stage.choose(grip.animal) }
   @holds[pointer] = Hold { grip, spot }
 }
 
@@ -37,9 +40,10 @@ fn pull(hold: Hold) {
 }
 
 // Moves a puppet toward the lamps, so that its shadow swells around the pointer. Returns false if
-// there's no puppet there.
+// there's no free puppet there.
 pub fn push_back(spot: Vector, millimeters: Int) -> Bool {
   hold = @holds.values().first() else Hold { grip: grip_under(spot) else return false, spot }
+  if stage.theater.troupe.follows_recording(hold.grip.animal) { return false }
   aim = stage.aim_of(hold.grip.animal)
   stage.steer(hold.grip.animal, aim.with_depth(aim.depth + millimeters))
   pull(hold)

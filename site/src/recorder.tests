@@ -85,3 +85,13 @@ test "a recording that's left running finishes by itself" {
   expect timer(tab) == "0.0 of 30.0 s"
   expect tab.texts(css(".on-stage")) == ["Hare recorded"]
 }
+
+test "catching a recorded shadow by mistake leaves the keys with the performer" {
+  tab = open_theater()
+  tab.click("Record Hare")
+  drag_shadow(tab, (-300, 0), (-300, 50))
+  expect tab.texts(css(".puppet-panel h2")) == ["Hare"]
+  tab.click("Cancel")
+  drag_shadow(tab, (-300, 0), (-300, 50))
+  expect tab.texts(css(".puppet-panel h2")) == ["Dragon"]
+}

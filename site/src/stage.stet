@@ -31,7 +31,9 @@ pub live chosen: Animal? = if @theater.troupe.puppet(@last_chosen).is_on_stage {
 
 fn unpack_theater() -> Theater {
   kept = trunk.arrangement()
-  Theater(@figures, gather_troupe(kept.places, trunk.performances()), lamps: kept.lamps)
+  var troupe = gather_troupe(kept.places, trunk.performances())
+  troupe.set_playing(not Window.matches_media("(prefers-reduced-motion: reduce)"))
+  Theater(@figures, troupe, lamps: kept.lamps)
 }
 
 live arrangement = Arrangement {

@@ -1,5 +1,6 @@
 // Puppets never collide. It's their shadows that meet on the screen, and then the limbs that cast
 // them are knocked aside.
+import ../rules/optics { is_near_screen }
 import ../rules/shadows { Shadow }
 import ../rules/vector { Vector }
 import ./pose { Pose }
@@ -62,7 +63,7 @@ fn patches_of(shadow: Shadow, pose: Pose) -> List<Patch> {
     }
   }
 
-  patches
+  patches.filter(patch => is_near_screen(patch.spot, patch.radius))
 }
 
 fn Patch.deepest_contact(self, others: [Patch]) -> Contact? {

@@ -80,3 +80,8 @@ pub proof fn light_goes_straight(projection: Projection, point: Vector) {
   claim ((spot.x - flame_x) * to_puppet - (point.x - flame_x) * to_screen).abs() <= 1e-4
   claim (spot.y * to_puppet - point.y * to_screen).abs() <= 1e-4
 }
+
+// Whether anything within `radius` of `spot` could be on the screen.
+pub fn is_near_screen(spot: Vector, radius: F64) -> Bool {
+  spot.x.abs() < screen_width / 2.0 + radius and spot.y.abs() < screen_height / 2.0 + radius
+}

@@ -94,3 +94,13 @@ test "a lamp's glass colors its light" {
   color = tab.color_at(screen(), x, y)
   expect color.g > 2 * color.r
 }
+
+test "the prompter says where a shadow has gone when it misses the screen" {
+  tab = open_theater()
+  carry(tab, (330, 10), (700, 750))
+  wait(0.6s)
+  expect tab.has_text(css("#hint"), "Hare’s shadow is off the edge.")
+  carry(tab, (700, 750), (0, 750))
+  wait(0.6s)
+  expect tab.has_text(css("#hint"), "Drag Hare’s shadow")
+}

@@ -14,7 +14,8 @@ pub view Marquee(edit are_lights_down: Bool) {
         for choice in Scenery.all { <option value={choice.name}>{choice.title}</option> }
       </select>
       <button class="ghost" aria-pressed={orchestra.is_on} on.click={orchestra.toggle()}>
-        <Icon name={if orchestra.is_on { icons.volume_2 } else { icons.volume_x }}/><span>"Sound"</span>
+        <Icon name={if orchestra.is_on { icons.volume_2 } else { icons.volume_x }}/>
+        <span>"Sound"</span>
       </button>
       <button class="ghost" on.click={@shows_help = true}>
         <Icon name={icons.book_open}/><span>"Help"</span>

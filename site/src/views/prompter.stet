@@ -1,8 +1,13 @@
 // The recording buttons under the screen, and a line that says what to do next.
 import icons { Icon }
 import ../recorder
+import ../rules/animal { Animal }
+import ../rules/optics { is_near_screen }
 import ../rules/recording { max_ticks, ticks_per_second }
+import ../rules/vector { Vector }
 import ../stage
+
+var has_mouse = not Window.matches_media("(pointer: coarse)")
 
 live hint = next_hint()
 
@@ -21,7 +26,23 @@ fn next_hint() -> Text {
     return "{animal.title} keeps to its recording. Jostle it with another puppet, or erase it to take the rods."
   }
 
-  "Drag {animal.title}’s shadow, or its ringed hand. Scroll on it to make it loom, and double-click to turn it."
+  if not is_in_sight(animal) {
+    return "{animal.title}’s shadow is off the edge. Backstage, carry the puppet toward the screen."
+  }
+
+  "Drag {animal.title}’s shadow, or its ringed hand. "
+    + if @has_mouse {
+      "Scroll on it to make it loom, and double-click to turn it."
+    } else {
+      "Slide it toward the lamps to make it loom."
+    }
+}
+
+fn is_in_sight(animal: Animal) -> Bool {
+  stage.theater.shadows().any(shadow => {
+    shadow.animal == animal
+      and is_near_screen(shadow.spot_of(Vector {}), 120.0 * shadow.projection.scale())
+  })
 }
 
 pub view Prompter() {
