@@ -39,6 +39,10 @@ spec fn is_on_its_mark(puppet: Puppet, tick: Int) -> Bool {
   puppet.rods == recording.frames[max(0, min(tick, recording.frames.size - 1))]
 }
 
+spec fn has_more_to_play(puppet: Puppet, tick: Int) -> Bool {
+  puppet.is_on_stage and puppet.recording is some(recording) and tick + 1 < recording.frames.size
+}
+
 fn is_drafting(draft: Draft?, place: Int) -> Bool {
   draft is some(made) and Int(made.animal) == place
 }
@@ -144,6 +148,13 @@ pub fn Troupe.set_recording(edit self, animal: Animal, take recording: Recording
 
 // Moves every rod on by one tick.
 pub fn Troupe.advance(edit self) {
+  // While it's playing, no frame of a recording on stage is skipped or cut off.
+  claim every puppet in old @puppets {
+    if old @is_playing and old @draft is none and has_more_to_play(puppet, old @tick) {
+      @tick == old @tick + 1
+    }
+  }
+
   // A draft keeps the frames that it has, and gains the rods as they now are.
   claim if old @draft is some(before) and @tick > old @tick and @tick >= 0 {
     @draft is some(after) and after.frames == before.frames + [@puppet(before.animal).rods]
