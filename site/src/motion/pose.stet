@@ -45,6 +45,15 @@ pub fn Limb.push(edit self, point: Vector, velocity: Vector) {
 // `rods` are where they were at the last tick.
 pub data Pose { limbs: List<Limb>, rods: Rods }
 
+// The rods and every part are in the same places in both, however fast the parts are moving.
+pub spec fn is_placed_alike(pose: Pose, other: Pose) -> Bool {
+  pose.rods == other.rods
+    and pose.limbs.size == other.limbs.size
+    and every number, limb in pose.limbs {
+      identical(limb, Limb { ..other.limbs[number], spin: limb.spin })
+    }
+}
+
 pub fn Pose.new(figure: Figure, rods: Rods) -> Pose {
   var pose = Pose {
     limbs: figure.parts.map(part => Limb { bone: part.bone, pin: part.bone.pin }),
@@ -57,6 +66,8 @@ pub fn Pose.new(figure: Figure, rods: Rods) -> Pose {
 
 // Moves on by one tick, at the end of which the puppet hangs from `rods`.
 pub fn Pose.follow(edit self, rods: Rods) {
+  claim @rods == rods
+
   travel = rods.shoulder() - @rods.shoulder()
   carried = Vector(travel.x * rods.breadth(), travel.y)
   twirl = F64(rods.turn - @rods.turn).to_radians() / tick_seconds
@@ -85,6 +96,8 @@ pub fn Pose.rod_speed(self) -> F64 {
 
 // A blow passes through each pin in turn, weaker each time, until it rocks the body on its rod.
 pub fn Pose.knock(edit self, limb: Size, point: Vector, blow: Vector) {
+  claim is_placed_alike(self, old self)
+
   var next: Size? = limb, share = 1.0
   while next is some(number) {
     @limbs[number].push(point, blow * share)

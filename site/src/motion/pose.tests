@@ -1,20 +1,35 @@
+import ../animals/basket { cut_figure }
 import ../animals/monkey { monkey }
+import ../rules/animal { Animal }
 
+const figures = Animal.all.map(cut_figure)
 const at_rest = Pose(monkey(), Rods {})
 
 fn dangling_hand(pose: Pose) -> Limb { pose.limbs[pose.limbs.size - 1] }
 
-test "however it's shaken, a puppet holds together, with its shoulder and hand on their rods" (
-  shakes: List<Rods>,
+// Expects every part to be on its pin, with the shoulder and just one hand on `rods`.
+pub fn expect_held_by(pose: Pose, rods: Rods) {
+  expect pose.rods == rods
+  expect pose.limbs[0].pin == Vector {} and pose.limbs[0].place(Vector {}) == Vector {}
+  expect pose.limbs.count(limb => limb.bone.joint == :led_elbow) == 1
+  hand = Vector(F64(rods.hand_x), F64(rods.hand_y))
+  for limb in pose.limbs {
+    expect (pose.limbs[limb.bone.parent else 0].place(limb.bone.pin) - limb.pin).length() < 1e-6
+    if limb.bone.joint == :led_elbow { expect (limb.tip() - hand).length() < 1e-6 }
+  }
+}
+
+test "however it's shaken and knocked, each puppet holds together, and stays on its rods" (
+  shakes: List<(Rods, u8, i16, i16)>,
 ) {
-  var pose = copy at_rest
-  for shake in shakes {
-    rods = shake.with_hand(shake.hand())
-    pose.follow(rods)
-    expect pose.limbs[0].pin == Vector {}
-    for limb in pose.limbs {
-      expect (pose.limbs[limb.bone.parent else 0].place(limb.bone.pin) - limb.pin).length() < 1e-6
-      if limb.bone.joint == :led_elbow { expect (limb.tip() - rods.hand()).length() < 1e-6 }
+  for figure in figures {
+    var pose = Pose(figure, Rods {})
+    for (shake, limb, across, down) in shakes {
+      rods = shake.with_hand(shake.hand())
+      struck = Int(limb) % pose.limbs.size
+      pose.knock(struck, pose.limbs[struck].tip(), Vector(F64(across), F64(down)) * 10.0)
+      pose.follow(rods)
+      expect_held_by(pose, rods)
     }
   }
 }

@@ -3,7 +3,7 @@
 import ../rules/optics { is_near_screen }
 import ../rules/shadows { Shadow }
 import ../rules/vector { Vector }
-import ./pose { Pose }
+import ./pose { Pose, is_placed_alike }
 
 // How much of an impact's speed a limb takes, and how fast it's pressed away by an overlap.
 const bounce = 0.9
@@ -25,6 +25,10 @@ data Contact { away: Vector, speed: F64, overlap: F64 }
 
 // Knocks each limb whose shadow meets another puppet's. Returns the speed of the hardest blow.
 pub fn quarrel(shadows: [Shadow], edit poses: List<Pose>) -> F64 {
+  // A knock only sets limbs spinning. It moves no rod, and pulls no part off its pin or its rod.
+  claim poses.size == old poses.size
+  claim every place, pose in poses { is_placed_alike(pose, (old poses)[place]) }
+
   patches = shadows.map(shadow => patches_of(shadow, poses[Int(shadow.animal)]))
   var hardest = 0.0
   for mine, shadow in shadows {

@@ -1,6 +1,8 @@
 import ../animals/basket { cut_figure }
 import ../rules/recording { Recording }
 import ../rules/rods { Rods }
+import ../rules/vector { Vector }
+import ./pose { expect_held_by }
 
 const figures = Animal.all.map(cut_figure)
 
@@ -62,4 +64,53 @@ test "puppets that are left in a heap calm down" {
   for _ in 0..600 { theater.advance() }
   for _ in 0..60 { expect theater.advance() == 0.0 }
   for limb in theater.poses.flat_map(pose => pose.limbs) { expect limb.spin.abs() < 0.1 }
+}
+
+// A second of stepping, turning and waving, in which no part of the rods keeps still.
+fn flourish() -> List<Rods> {
+  List.filled_by(60, tick => {
+    Rods { x: tick * 2, y: -tick, depth: 100 + tick, turn: tick * 3 }.with_hand(
+      Vector.polar(F64(tick) * 3.0, F64(tick) * 0.3)
+    )
+  })
+}
+
+test "each animal keeps its shoulder and hand on the recorded rods, through two plays of a brawl" {
+  performer = each(Animal.all)
+  rival = if performer == :hare { Animal.fox } else { :hare }
+  frames = flourish()
+  var troupe = Troupe(_ => frames[0])
+  troupe.set_on_stage(performer, true)
+  troupe.set_recording(performer, Recording(frames))
+  var solo = Theater(figures, troupe)
+  troupe.set_on_stage(rival, true)
+  var brawl = Theater(figures, troupe)
+
+  for _ in 0..2 {
+    var furthest_knocked = 0.0
+    for tick in -44..=60 {
+      brawl.troupe.steer(rival, Rods { x: if tick.floor_mod(30) < 15 { -200 } else { 300 } })
+      brawl.advance()
+      solo.advance()
+      frame = frames.get(tick) else continue
+      expect_held_by(brawl.pose(performer), frame)
+      gap = widest_gap([brawl.pose(performer)], [solo.pose(performer)])
+      furthest_knocked = max(furthest_knocked, gap)
+    }
+
+    expect furthest_knocked > 80.0
+  }
+}
+
+test "no knock is faster than the rod that deals it" {
+  step = each(1, 3)
+  var troupe = Troupe(animal => Rods { x: if animal == :fox { -200 } else { 0 } })
+  troupe.set_on_stage(:fox, true)
+  troupe.set_on_stage(:hare, true)
+  troupe.set_recording(:fox, Recording(List.filled_by(100, tick => Rods { x: tick * step - 200 })))
+  var theater = Theater(figures, troupe), hardest = 0.0
+  for _ in -44..100 { hardest = max(hardest, theater.advance()) }
+
+  // Both are against the cloth, so a shadow moves just as fast as its rod.
+  expect (hardest - F64(step * 60)).abs() < 1e-6
 }
