@@ -74,10 +74,15 @@ pub fn Pose.follow(edit self, rods: Rods) {
   elbow = elbow_toward(rods.hand())
   @rods = rods
 
+  // A saved hand rod may be further off than the arm is long, and then the elbow gives way.
+  overreach = rods.hand() - rods.hand().limited_to(2.0 * arm_bone)
+
   for number in 0..@limbs.size {
     parent = @parent_of(@limbs[number])
     edit limb = @limbs[number]
-    jolt = limb.move_pin(parent.place(limb.bone.pin), carried)
+    var pin = parent.place(limb.bone.pin)
+    if limb.bone.joint == :led_elbow { pin += overreach }
+    jolt = limb.move_pin(pin, carried)
     flung_out = Vector(limb.tip().x * twirl * twirl * tick_seconds, 0.0)
     match limb.bone.joint {
       :led_shoulder => limb.point_at(elbow)

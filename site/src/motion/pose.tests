@@ -14,8 +14,15 @@ pub fn expect_held_by(pose: Pose, rods: Rods) {
   expect pose.limbs.count(limb => limb.bone.joint == :led_elbow) == 1
   hand = Vector(F64(rods.hand_x), F64(rods.hand_y))
   for limb in pose.limbs {
-    expect (pose.limbs[limb.bone.parent else 0].place(limb.bone.pin) - limb.pin).length() < 1e-6
-    if limb.bone.joint == :led_elbow { expect (limb.tip() - hand).length() < 1e-6 }
+    gap = (pose.limbs[limb.bone.parent else 0].place(limb.bone.pin) - limb.pin).length()
+    if limb.bone.joint == :led_elbow {
+      expect (limb.tip() - hand).length() < 1e-6
+
+      // The elbow gives way only by as much as the rod is beyond the arm's length.
+      expect (gap - max(0.0, hand.length() - 176.0)).abs() < 1e-6
+    } else {
+      expect gap < 1e-6
+    }
   }
 }
 
@@ -24,13 +31,26 @@ test "however it's shaken and knocked, each puppet holds together, and stays on 
 ) {
   for figure in figures {
     var pose = Pose(figure, Rods {})
-    for (shake, limb, across, down) in shakes {
-      rods = shake.with_hand(shake.hand())
+    for (rods, limb, across, down) in shakes {
       struck = Int(limb) % pose.limbs.size
       pose.knock(struck, pose.limbs[struck].tip(), Vector(F64(across), F64(down)) * 10.0)
       pose.follow(rods)
       expect_held_by(pose, rods)
     }
+  }
+}
+
+test "a hand stays on a saved rod that's out of the arm's reach" {
+  rods = Rods { hand_x: 170, hand_y: each(170, -170) }
+  expect_held_by(Pose(monkey(), rods), rods)
+}
+
+test "leading the hand round at full stretch never pulls the elbow apart" {
+  stride = each(0.02, 0.1, 0.5, 2.0)
+  var rods = Rods {}
+  for tick in 0..400 {
+    rods = rods.eased_toward(rods.with_hand(Vector.polar(900.0, F64(tick) * stride)))
+    expect rods.hand().length() <= 176.0
   }
 }
 
