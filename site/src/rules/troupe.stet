@@ -25,6 +25,7 @@ pub type Troupe {
   claim @puppets.size == animal_count
   // A draft has one frame for each tick so far, so it stays in time with the other recordings.
   claim if @draft is some(draft) { draft.frames.size == max(0, @tick + 1) <= max_ticks }
+  claim @draft is none or @is_playing
   // Once the performance has started, a recorded puppet's rods are just where they were recorded.
   claim every place, puppet in @puppets {
     @tick < 0 or is_drafting(@draft, place) or is_on_its_mark(puppet, @tick)
@@ -32,6 +33,15 @@ pub type Troupe {
   // Nothing changes a recording, except replacing or erasing it.
   claim every method except [finish_recording, set_recording] {
     every place in 0..animal_count { @puppets[place].recording == old @puppets[place].recording }
+  }
+  // Only a tick moves a rod. Anything else leaves the performance where it is, or starts it over.
+  claim every method except [advance] {
+    (@tick == old @tick or @tick < 0)
+      and every place in 0..animal_count { @puppets[place].rods == old @puppets[place].rods }
+  }
+  // Nothing between two ticks alters the frames of a draft that goes on.
+  claim every method except [advance, set_recording] {
+    old @draft is none or @draft is none or @draft == old @draft
   }
 
 spec fn is_on_its_mark(puppet: Puppet, tick: Int) -> Bool {
@@ -44,6 +54,11 @@ spec fn has_more_to_play(puppet: Puppet, tick: Int) -> Bool {
 }
 
 fn is_drafting(draft: Draft?, place: Int) -> Bool {
+  // The claim about playback lets off whoever this names, so it mustn't name anyone else.
+  claim every animal: Animal {
+    if Int(animal) == place { result == (draft?.animal == animal) }
+  }
+
   draft is some(made) and Int(made.animal) == place
 }
 
@@ -85,6 +100,15 @@ pub fn Troupe.is_draft_full(self) -> Bool {
 
 // Putting a puppet away abandons a recording that's being made of it.
 pub fn Troupe.set_on_stage(edit self, animal: Animal, is_on_stage: Bool) {
+  claim every other: Animal {
+    @puppet(other).is_on_stage
+      == if other == animal { is_on_stage } else { old @puppet(other).is_on_stage }
+  }
+
+  claim if old @draft is some(made) {
+    (@draft is none) == (made.animal == animal and not is_on_stage)
+  }
+
   if not is_on_stage and is_drafting(@draft, Int(animal)) { @cancel_recording() }
   @puppets[Int(animal)].is_on_stage = is_on_stage
 }
@@ -99,6 +123,10 @@ pub fn Troupe.set_playing(edit self, is_playing: Bool) {
 }
 
 pub fn Troupe.start_recording(edit self, animal: Animal) {
+  claim if old @draft is none and @puppet(animal).is_on_stage {
+    @draft == Draft { animal } and @tick == -180
+  }
+
   if @draft is not none or not @puppet(animal).is_on_stage { return }
   @draft = Draft { animal }
   @tick = -count_in_ticks
@@ -138,6 +166,9 @@ pub fn Troupe.set_recording(edit self, animal: Animal, take recording: Recording
     other == animal or @puppet(other).recording == old @puppet(other).recording
   }
 
+  // Erasing disturbs neither the performance nor a recording that's being made.
+  claim if recording is none { @tick == old @tick and @draft == old @draft }
+
   if recording is not none {
     @tick = if @draft is none { -interval_ticks } else { -count_in_ticks }
     if edit @draft is some(draft) { draft.frames.clear() }
@@ -148,16 +179,41 @@ pub fn Troupe.set_recording(edit self, animal: Animal, take recording: Recording
 
 // Moves every rod on by one tick.
 pub fn Troupe.advance(edit self) {
-  // While it's playing, no frame of a recording on stage is skipped or cut off.
+  // While it's playing, no frame of a recording on stage is skipped or cut off, even if another is
+  // being made.
   claim every puppet in old @puppets {
-    if old @is_playing and old @draft is none and has_more_to_play(puppet, old @tick) {
-      @tick == old @tick + 1
-    }
+    if old @is_playing and has_more_to_play(puppet, old @tick) { @tick == old @tick + 1 }
   }
 
-  // A draft keeps the frames that it has, and gains the rods as they now are.
-  claim if old @draft is some(before) and @tick > old @tick and @tick >= 0 {
-    @draft is some(after) and after.frames == before.frames + [@puppet(before.animal).rods]
+  // It starts over once they've all ended, and stands still while it's paused.
+  claim if old @is_playing and old @draft is none and old @tick >= 0 {
+    (@tick < 0) == not (old @puppets).any(puppet => has_more_to_play(puppet, old @tick))
+  }
+
+  claim if not old @is_playing { @tick == old @tick }
+  claim @is_playing == old @is_playing
+
+  // Until it's thirty seconds long, a draft misses no tick. It keeps the frames that it has, and
+  // after the count-in, gains the rods as they now are.
+  claim if old @draft is some(before) {
+    has_room = before.frames.size < 1800
+    @tick == old @tick + (if has_room { 1 } else { 0 })
+      and @draft is some(after)
+      and after.animal == before.animal
+      and if has_room and @tick >= 0 {
+        after.frames == before.frames + [@puppet(before.animal).rods]
+      } else {
+        after.frames == before.frames
+      }
+  }
+
+  // Rods that no recording holds go where they're led, and the rest glide back between plays.
+  claim every place, before in old @puppets {
+    if before.recording is some(recording) and not is_drafting(@draft, place) {
+      @tick >= 0 or @puppets[place].rods == before.rods.eased_toward(recording.frames[0])
+    } else {
+      @puppets[place].rods == before.rods.eased_toward(before.aim)
+    }
   }
 
   tick = @next_tick()
