@@ -1,12 +1,29 @@
 import widgets/toasts
 import widgets/tooltips
 import ./commands
+import ./recorder
+import ./rules/troupe { Troupe }
+import ./stage
+import ./trunk
 import ./views/backstage { Backstage }
 import ./views/basket { Basket }
 import ./views/marquee { Marquee }
 import ./views/prompter { Prompter }
 import ./views/puppet_panel { PuppetPanel }
 import ./views/screen { Screen }
+
+// Whatever is pressed, only finishing a recording, Erase and its Undo can change one.
+claim never uses Troupe.finish_recording except [stage.finish_recording]
+claim never uses Troupe.set_recording except [recorder.erase, stage.unpack_theater]
+claim never uses Troupe.new except [stage.unpack_theater]
+
+// The same goes for the saved ones.
+claim never uses trunk.save_recording except [stage.finish_recording, recorder.erase]
+claim never uses Storage.set except [trunk.save_recording, trunk.save_arrangement]
+
+// Only the controls that say so can finish or erase.
+claim never uses stage.finish_recording except [recorder.start_or_finish, recorder.finish_when_full]
+claim never uses recorder.erase except [prompter.Playback]
 
 view Page() {
   // With the house lights down, the screen fills the window.

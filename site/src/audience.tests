@@ -1,5 +1,7 @@
 // Helpers for the page tests. Places on the screen are in millimeters from its middle.
-import test_tabs { BrowserTab, css, open_tab, wait }
+import json
+import test_tabs { BrowserTab, css, open_blank_tab, open_tab, wait }
+import ./rules/keepsake { Arrangement, Performance }
 
 pub fn screen() -> Text { css("#screen") }
 
@@ -8,6 +10,16 @@ pub fn open_theater() -> BrowserTab {
   tab = open_tab("/")
   tab.set_frame_rate(5)
   tab.type("Scenery", "Bare cloth")
+  tab
+}
+
+// Opens a show that was saved on an earlier evening.
+pub fn open_saved(arrangement: Arrangement, performances: List<Performance> = []) -> BrowserTab {
+  tab = open_blank_tab()
+  tab.store(:local, "arrangement", json.encode(arrangement))
+  tab.store(:local, "performances", json.encode(performances))
+  tab.visit("/")
+  tab.set_frame_rate(5)
   tab
 }
 

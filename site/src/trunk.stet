@@ -2,7 +2,7 @@
 // at a time, so that moving a lamp or recording someone else in another tab can't lose one.
 import storage
 import ./rules/animal { Animal }
-import ./rules/keepsake { Arrangement, Performance, opening_performances }
+import ./rules/keepsake { Arrangement, Performance, keep_recording, opening_performances }
 import ./rules/recording { Recording }
 
 live arrangement_slot = storage.slot("arrangement", Arrangement {})
@@ -16,8 +16,5 @@ pub fn save_arrangement(latest: Arrangement) {
 }
 
 pub fn save_recording(animal: Animal, latest: Recording?) {
-  @performance_slot.change(kept => {
-    kept.retain(performance => performance.animal != animal)
-    if latest is some(recording) { kept.push(Performance { animal, recording }) }
-  })
+  @performance_slot.change(kept => keep_recording(edit kept, animal, latest))
 }

@@ -1,5 +1,8 @@
-import test_tabs { css, open_blank_tab, role, wait }
-import ./audience { drag_shadow, light_at, open_theater }
+import json
+import test_tabs { BrowserTab, css, open_blank_tab, role, wait }
+import ./audience { drag_shadow, light_at, open_saved, open_theater }
+import ./rules/keepsake { Place }
+import ./rules/rods { Rods }
 
 with test_tabs
 
@@ -39,4 +42,84 @@ test "a damaged save gives the opening scene" {
   tab.store(:local, "arrangement", `{"places":[{"animal":"fox","rods":{"depth":1050}}]}`)
   tab.visit("/")
   expect tab.texts(css(".on-stage")) == ["Hare on stage", "Dragon recorded"]
+}
+
+fn saved_in(tab: BrowserTab) -> List<Performance> {
+  text = tab.stored(:local, "performances") else panic("nothing is saved")
+  json.decode<List<Performance>>(text).sorted_by(kept => Int(kept.animal))
+}
+
+// Fox's lasts a tenth of a second, Hare's two tenths, and so on.
+fn one_for_each() -> List<Performance> {
+  Animal.all.map(animal => {
+    frames = List.filled_by(6 * (Int(animal) + 1), tick => Rods { x: tick, hand_y: -tick })
+    Performance { animal, recording: Recording(frames) }
+  })
+}
+
+test "each puppet keeps its own recording in the basket, overnight too" {
+  set_time_limit(120s)
+  tab = open_saved(Arrangement { places: [] }, one_for_each())
+  for _ in 0..2 {
+    for place, animal in Animal.all {
+      tab.click(animal.title)
+      expect tab.texts(role(:timer)) == ["0.0 of 0.{place + 1} s"]
+      tab.click("Put {animal.title} away")
+    }
+
+    wait(0.4s)
+    expect saved_in(tab) == one_for_each()
+    tab.reload()
+  }
+}
+
+test "a second try that's given up leaves the saved recording" {
+  set_time_limit(120s)
+  tab = open_saved(Arrangement {}, one_for_each())
+  tab.set_frame_rate(4)
+  (delay, button) = each((0.4s, "Finish"), (3.5s, "Cancel"), (3.5s, "Put Hare away"))
+  tab.click("Record Hare")
+  wait(delay)
+  expect tab.has_text(role(:timer), "of 30.0 s") == (delay > 3s)
+  tab.click(button)
+  wait(0.4s)
+  expect not tab.is_visible("Finish") and saved_in(tab) == one_for_each()
+}
+
+test "a new recording is saved frame for frame, in place of that puppet's old one alone" {
+  set_time_limit(120s)
+  start = Rods { x: 100, y: -90, hand_x: 100, hand_y: 0 }
+  var performances = one_for_each()
+  performances[1].recording = Recording([start])
+  tab = open_saved(Arrangement { places: [Place { animal: :hare }] }, performances)
+  wait(0.4s)
+  tab.click("Record Hare")
+  wait(3.2s)
+  for key in ["right", "w"] { tab.press(key) }
+  wait(0.4s)
+  tab.click("Finish")
+
+  // At each tick, the body goes a quarter of the way that's left, and the hand a third.
+  across = [110, 118, 124, 128, 131, 134, 136, 137, 138, 139]
+  down = [-14, -23, -29, -33, -36, -38, -39, -40, -40, -40]
+  moving = List.filled_by(10, tick => Rods { ..start, x: across[tick], hand_y: down[tick] })
+  arrived = List.filled(14, Rods { ..start, x: 140, hand_y: -40 })
+  performances[1].recording = Recording(List.filled(13, start) + moving + arrived)
+  expect saved_in(tab) == performances
+}
+
+test "Undo is offered for ten seconds, and saves the same frames again" {
+  set_time_limit(120s)
+  tab = open_saved(Arrangement { places: [Place { animal: :hare }] }, one_for_each())
+  tab.set_frame_rate(1)
+  others = one_for_each().filter(kept => kept.animal != :hare)
+  tab.click("Erase Hare’s recording")
+  expect saved_in(tab) == others
+  wait(9.9s)
+  tab.click("Undo")
+  expect saved_in(tab) == one_for_each()
+
+  tab.click("Erase Hare’s recording")
+  wait(10.5s)
+  expect not tab.is_visible("Undo") and saved_in(tab) == others
 }

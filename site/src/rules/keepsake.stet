@@ -23,6 +23,17 @@ pub fn opening_performances() -> List<Performance> {
   [Performance { animal: :dragon, recording: dragon_dance() }]
 }
 
+// Replaces or erases one animal's saved recording.
+pub fn keep_recording(edit performances: List<Performance>, animal: Animal, latest: Recording?) {
+  claim every kept: Performance {
+    performances.has(kept)
+      == if kept.animal == animal { latest == kept.recording } else { (old performances).has(kept) }
+  }
+
+  performances.retain(kept => kept.animal != animal)
+  if latest is some(recording) { performances.push(Performance { animal, recording }) }
+}
+
 pub fn places_of(troupe: Troupe) -> List<Place> {
   troupe.on_stage().map(animal => {
     puppet = troupe.puppet(animal)
@@ -31,6 +42,15 @@ pub fn places_of(troupe: Troupe) -> List<Place> {
 }
 
 pub fn gather_troupe(places: [Place], performances: [Performance]) -> Troupe {
+  // Each puppet gets its own saved recording, whether it's on stage or in the basket.
+  claim every animal: Animal {
+    if result.puppet(animal).recording is some(recording) {
+      performances.has(Performance { animal, recording })
+    } else {
+      performances.all(kept => kept.animal != animal)
+    }
+  }
+
   var troupe = Troupe(animal => {
     first_frame = performances.first_where(kept => kept.animal == animal)?.recording.at(0)
     left_at = places.first_where(place => place.animal == animal)?.rods
