@@ -46,6 +46,14 @@ pub fn ScreenPainter.new(canvas: HTMLCanvasElement, figures: [Figure]) -> Screen
 }
 
 pub fn ScreenPainter.paint(edit self, theater: Theater, scenery: Scenery) {
+  // Each lit lamp's light is added once, and an unlit one's never.
+  claim every lamp: LampName {
+    ScreenPainter.add_light(name: lamp).calls.size
+      == if theater.lamps.named(lamp).is_lit { 1 } else { 0 }
+  }
+
+  claim before ScreenPainter.add_light(_, _, shown) { identical(shown, theater) }
+
   if replace(edit @scenery_on_cloth, scenery) != scenery { paint_cloth(@cloth, scenery) }
   @pen.fill_style = "rgb(20 13 16)"
   @pen.fill_rect(0, 0, width, height)
@@ -57,6 +65,16 @@ pub fn ScreenPainter.paint(edit self, theater: Theater, scenery: Scenery) {
 }
 
 fn ScreenPainter.add_light(edit self, name: LampName, theater: Theater) {
+  // Each of this lamp's shadows is painted once, and no others are.
+  claim every cast: Shadow {
+    ScreenPainter.paint_shadow(shadow: cast).calls.size
+      == theater.shadows().count(shadow => shadow == cast and shadow.lamp == name)
+  }
+
+  claim before ScreenPainter.paint_shadow(_, shadow, pose) {
+    theater.poses.get(Int(shadow.animal)) is some(own) and identical(pose, own)
+  }
+
   edit glow = @glows[Int(name)]
   glow.update(theater.lamps.named(name))
   @light.draw_image(glow.pen.canvas, 0, 0)
@@ -85,19 +103,30 @@ fn Glow.update(edit self, lamp: Lamp) {
 }
 
 fn ScreenPainter.paint_shadow(self, shadow: Shadow, pose: Pose) {
+  // Whichever lamp and puppet it's from, it has the size and the blur that the optics give.
+  claim ScreenPainter.stamp.calls.size == 1
+  claim before ScreenPainter.stamp(_, _, _, scale, blur) {
+    scale == shadow.projection.scale() and blur == shadow.projection.blur()
+  }
+
   shape = @stencils[Int(shadow.animal)].posed(pose)
   add_rods(shape, shadow.rods)
-  shoulder = pixel_of(shadow.spot_of(Vector {}))
-  zoom = shadow.projection.scale() * pixels_per_mm
+  @stamp(shape, shadow.spot_of(Vector {}), shadow.projection.scale(), shadow.projection.blur())
+}
+
+// Blocks the light with a shape whose origin falls on `spot`.
+fn ScreenPainter.stamp(self, shape: Path2D, spot: Vector, scale: F64, blur: F64) {
+  origin = pixel_of(spot)
+  zoom = scale * pixels_per_mm
 
   @light.save()
-  @light.set_transform(zoom, 0, 0, zoom, shoulder.x - offstage, shoulder.y)
+  @light.set_transform(zoom, 0, 0, zoom, origin.x - offstage, origin.y)
   @light.fill_style = "black"
   @light.shadow_color = "black"
   @light.shadow_offset_x = offstage
 
   // A canvas measures a blur from the middle of the soft edge.
-  @light.shadow_blur = shadow.projection.blur() * pixels_per_mm / 2.0
+  @light.shadow_blur = blur * pixels_per_mm / 2.0
   @light.fill(shape)
   @light.restore()
 }
