@@ -34,7 +34,7 @@ pub fn Projection.scale(self) -> F64 {
   claim (result * F64(@flame.depth - @depth) - F64(@flame.depth)).abs() <= 1e-9
 
   // No shadow shrinks away, turns over or grows without limit.
-  claim 0.999 <= result <= 9.001
+  claim 1.0 <= result <= 9.0
 
   F64(@flame.depth) / @gap()
 }
@@ -43,7 +43,10 @@ pub fn Projection.scale(self) -> F64 {
 pub fn Projection.blur(self) -> F64 {
   // By similar triangles, soft edge : flame = puppet to screen : lamp to puppet.
   claim (result * F64(@flame.depth - @depth) - flame_width * F64(@depth)).abs() <= 1e-9
-  claim result >= 0.0
+
+  // No shadow melts away, and only one that's against the cloth is sharp.
+  claim 0.0 <= result <= 160.0
+  claim (result == 0.0) == (@depth == 0)
 
   flame_width * F64(@depth) / @gap()
 }
