@@ -1,6 +1,7 @@
 import widgets/toasts
 import widgets/tooltips
 import ./commands
+import ./motion/theater { Theater }
 import ./recorder
 import ./rules/troupe { Troupe }
 import ./stage
@@ -24,6 +25,10 @@ claim never uses Storage.set except [trunk.save_recording, trunk.save_arrangemen
 // Only the controls that say so can finish or erase.
 claim never uses stage.finish_recording except [recorder.start_or_finish, recorder.finish_when_full]
 claim never uses recorder.erase except [prompter.Playback]
+
+// Only the clock moves the rods on, and never without posing the figures.
+claim never uses Troupe.advance except [Theater.advance]
+claim never uses Theater.advance except [stage.keep_time]
 
 view Page() {
   // With the house lights down, the screen fills the window.

@@ -5,6 +5,10 @@ with test_tabs
 
 fn timer(tab: BrowserTab) -> Text { tab.texts(role(:timer)).join("") }
 
+fn seconds_played(tab: BrowserTab) -> F64 {
+  timer(tab).cut(' ').0.to_float() else panic("there's no clock")
+}
+
 fn hare_alone() -> BrowserTab {
   tab = open_theater()
   tab.click("Put Dragon away")
@@ -72,6 +76,41 @@ test "Undo never spoils a newer recording" {
   wait(3.4s)
   for button in each(["Finish", "Undo"], ["Undo", "Finish"]) { tab.click(button) }
   expect timer(tab) == "0.0 of 0.4 s"
+}
+
+test "Undo waits for another puppet's recording, and then both are kept" {
+  set_time_limit(120s)
+  tab = open_theater()
+  tab.click("Dragon")
+  tab.click("Erase Dragon’s recording")
+  wait(0.4s)
+  tab.click("Hare")
+  tab.click("Record Hare")
+  wait(3.4s)
+  tab.click("Undo")
+  wait(0.4s)
+  expect timer(tab) == "0.8 of 30.0 s"
+  tab.click("Finish")
+  expect tab.texts(css(".on-stage")) == ["Hare recorded", "Dragon recorded"]
+}
+
+test "a recording plays at one speed at any frame rate, and waits while the tab is hidden" {
+  set_time_limit(120s)
+  tab = open_theater()
+  tab.click("Brass lamp")
+  tab.click("Silver lamp")
+  wait(1s)
+  tab.set_frame_rate(each(10, 125))
+  wait(0.4s)
+  start = seconds_played(tab)
+  wait(1s)
+  expect (seconds_played(tab) - start).to_fixed(1) == "1.0"
+
+  tab.hide()
+  wait(5s)
+  tab.show()
+  wait(0.2s)
+  expect 1.05 < seconds_played(tab) - start < 1.55
 }
 
 test "a recording that's left running finishes by itself" {
