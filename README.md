@@ -25,26 +25,48 @@ experimental, and it has only been tried in Chromium.
 
 ## The rules
 
-**A shadow's size and blur follow from its lamp, its puppet and the screen.** It's proved that both
-obey similar triangles, that a flame, a point and its shadow lie on one line (all to within
-rounding), and that moving toward a lamp always makes a shadow larger and softer. A shadow is never
-smaller than its puppet, or more than nine times its size.
+**A shadow's size and blur follow from its lamp, its puppet and the screen.**
 
-**Every lit lamp casts exactly one shadow per puppet.** It's proved that the list of shadows has one
-for each lit lamp and each puppet on stage, made from those two's own positions, and no others. A
-shadow may fall past the edge of the screen.
+- *Proved:* Both obey similar triangles, and a flame, a point on the stage and its shadow lie on one
+  line, all to within rounding. Moving toward a lamp always makes a shadow larger and softer. It's
+  from one to nine times its puppet's size, with up to 160 mm of blur. The painter hands just that
+  size and blur to `stamp`, which draws the shadow.
+- *Only tested:* What `stamp` draws, and the shape and the place that it's given, since a claim
+  can't name a canvas's calls. Sampled pixels are compared with a model that traces rays, for each
+  animal under both lamps, and up to the largest size and blur for each lamp. The model shares the
+  page's figures and poses. It allows for Chromium, which rounds a blur to whole pixels.
 
-Painting that list is only tested, by reading shadows' places, colors and soft edges back from the
-canvas.
+**Every lit lamp casts exactly one shadow per puppet.** It may fall past the edge of the screen.
 
-**A recording keeps its rod positions, however the limbs are knocked.** It's proved that each tick
-of recording adds the rods just as they are, and that finishing keeps those frames. Nothing changes
-a recording except replacing or erasing it. During playback the rods are exactly at the recorded
-frame, and no frame is skipped. Between plays they glide back to the start. It's only tested that
-the figure's shoulder and hand stay on those rods, and that a saved recording reads back the same.
+- *Proved:* The list of shadows has one for each lit lamp and each puppet on stage, made from those
+  two's own positions, and no others. Each time that the screen is painted, each lit lamp's light is
+  added once, and each of its shadows is stamped once.
+- *Only tested:* That they then show on the canvas, by the same model, with all six puppets at once
+  too.
 
-The swinging, the knocks, the controls and saving are only tested too. The sound is tested only to
-run without an error.
+**A recording keeps its rod positions, however the limbs are knocked.**
+
+- *Proved of recording:* After the count-in, each tick adds the rods just as they are, until there
+  are 1,800 frames, and finishing keeps those frames. Nothing that a `Troupe` does changes a
+  recording, except replacing or erasing it.
+- *Proved of playback:* The rods are exactly at the recorded frame, and no frame is skipped, even
+  while another puppet is being recorded. Between plays they glide toward the start. After each
+  tick, every figure is posed from its own rods. A knock changes only how fast limbs spin.
+- *Proved of saving:* Putting one puppet's recording in the saved list, or taking it out, leaves the
+  others. Each puppet gets its own from that list, on stage or in the basket.
+- *Checked by the compiler, for the whole page:* Once the page has loaded, only finishing, Erase and
+  its Undo can call the code that replaces, erases or saves a recording. The only other code that
+  stores a text is what saves the stage. Only the clock runs a tick.
+- *Only tested:* That a posed figure's shoulder and hand lie on those rods, for all six animals,
+  under generated shakes and knocks, and through a recorded brawl. That there are 60 ticks a second.
+  That the right frames reach the browser's storage and read back the same, and that saving the
+  stage leaves them alone.
+- *Checked at run time:* A save that's out of range or unreadable gives way to the opening scene's
+  stage or recordings.
+
+The proofs say nothing of a call that panics, and the painter's rest on Stet's experimental model of
+a page. The swinging, where and how hard knocks land, the controls and the backstage picture are only
+tested. The sound is tested only to run without an error.
 
 ## Other things that you'll notice
 
@@ -55,6 +77,8 @@ run without an error.
   ends. A recorded puppet can't be moved by hand, and keeps its recording in the basket.
 - No knock is faster than the rods are moving, so shadows that are left still just overlap.
 - The stage and the recordings are kept in this browser. Another tab sees them when it's reloaded.
+  If two tabs record or erase the same puppet, the later one wins.
+- If a save has a hand rod beyond the arm's length, the hand stays on it, and the elbow gives way.
 - If the device asks for reduced motion, the show opens paused.
 
 ## The code

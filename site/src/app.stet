@@ -18,7 +18,7 @@ claim never uses Troupe.finish_recording except [stage.finish_recording]
 claim never uses Troupe.set_recording except [recorder.erase, stage.unpack_theater]
 claim never uses Troupe.new except [stage.unpack_theater]
 
-// The same goes for the saved ones.
+// The same goes for the saved ones. It's only tested that `save_arrangement` leaves them alone.
 claim never uses trunk.save_recording except [stage.finish_recording, recorder.erase]
 claim never uses Storage.set except [trunk.save_recording, trunk.save_arrangement]
 
