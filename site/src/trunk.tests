@@ -123,3 +123,18 @@ test "Undo is offered for ten seconds, and saves the same frames again" {
   wait(10.5s)
   expect not tab.is_visible("Undo") and saved_in(tab) == others
 }
+
+test "one damaged recording costs none of the others" {
+  tab = open_blank_tab()
+  damaged = json.encode(one_for_each()).replace(`"fox"`, `"wolf"`)
+  tab.store(:local, "performances", damaged)
+  tab.visit("/")
+  tab.set_frame_rate(5)
+  expect tab.texts(css(".on-stage")) == ["Hare recorded", "Dragon recorded"]
+
+  tab.click("Erase Hare’s recording")
+  expect saved_in(tab) == one_for_each()[2..]
+
+  // What couldn't be read is put by, for anyone who wants to mend it.
+  expect tab.stored(:local, "performances.replaced") == damaged
+}
