@@ -2,11 +2,16 @@
 // at a time, so that moving a lamp or recording someone else in another tab can't lose one.
 import storage
 import ./rules/animal { Animal }
-import ./rules/keepsake { Arrangement, Performance, keep_recording, opening_performances }
+import ./rules/keepsake {
+  Arrangement, Performance, keep_recording, opening_performances, read_arrangement,
+  read_performances,
+}
 import ./rules/recording { Recording }
 
-live arrangement_slot = storage.slot("arrangement", Arrangement {})
-live performance_slot = storage.slot("performances", opening_performances())
+live arrangement_slot = storage.slot("arrangement", Arrangement {}, from_text: read_arrangement)
+
+live performance_slot =
+  storage.slot("performances", opening_performances(), from_text: read_performances)
 
 pub fn arrangement() -> Arrangement { @arrangement_slot.value }
 pub fn performances() -> List<Performance> { @performance_slot.value }

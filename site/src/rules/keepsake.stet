@@ -23,6 +23,12 @@ pub fn opening_performances() -> List<Performance> {
   [Performance { animal: :dragon, recording: dragon_dance() }]
 }
 
+pub fn read_arrangement(text: Str) -> Arrangement? { json.try_decode<Arrangement>(text) }
+
+pub fn read_performances(text: Str) -> List<Performance>? {
+  json.try_decode<List<Performance>>(text)
+}
+
 // Replaces or erases one animal's saved recording.
 pub fn keep_recording(edit performances: List<Performance>, animal: Animal, latest: Recording?) {
   claim every kept: Performance {
