@@ -61,8 +61,9 @@ experimental, and it has only been tried in Chromium.
   under generated shakes and knocks, and through a recorded brawl. That there are 60 ticks a second.
   That the right frames reach the browser's storage and read back the same, and that saving the
   stage leaves them alone.
-- *Checked at run time:* A save that's out of range or unreadable gives way to the opening scene's
-  stage or recordings.
+- *Checked at run time:* A saved recording that's out of range or unreadable is left out, and the
+  others are kept. If that leaves none, Dragon gets its dance back. Damaged places, lamps or scenery
+  each give way to the opening scene's.
 
 The proofs say nothing of a call that panics, and the painter's rest on Stet's experimental model of
 a page. The swinging, where and how hard knocks land, the controls and the backstage picture are only

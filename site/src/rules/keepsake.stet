@@ -23,10 +23,30 @@ pub fn opening_performances() -> List<Performance> {
   [Performance { animal: :dragon, recording: dragon_dance() }]
 }
 
-pub fn read_arrangement(text: Str) -> Arrangement? { json.try_decode<Arrangement>(text) }
+// These two try the whole save first, which also keeps its type under the compiler's check of saved
+// data. If that fails, they read it a part at a time.
+pub fn read_arrangement(text: Str) -> Arrangement? {
+  if json.try_decode<Arrangement>(text) is some(whole) { return whole }
+  saved = json.parse(text) catch _ { return none }
+  opening = Arrangement {}
+  Arrangement {
+    places: saved.at("places").decode<List<Place>>() catch _ { opening.places },
+    lamps: saved.at("lamps").decode<Lamps>() catch _ { opening.lamps },
+    scenery: saved.at("scenery").decode<Scenery>() catch _ { opening.scenery },
+  }
+}
 
+// Reads each puppet's last good recording.
 pub fn read_performances(text: Str) -> List<Performance>? {
-  json.try_decode<List<Performance>>(text)
+  good = json.try_decode<List<Performance>>(text) else try salvage_performances(text)
+  Animal.all.filter_map(animal => good.last_where(kept => kept.animal == animal))
+}
+
+// It's none if there's nothing but damage.
+fn salvage_performances(text: Str) -> List<Performance>? {
+  entries = try json.try_decode<List<json.RawJson>>(text)
+  good = entries.filter_map(entry => json.try_decode<Performance>(entry.text()))
+  if good.is_empty() { none } else { good }
 }
 
 // Replaces or erases one animal's saved recording.

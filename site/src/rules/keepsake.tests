@@ -4,7 +4,7 @@ const rubbish: List<Text> = [
   "7",
   `"moon"`,
   `{"animal":"wolf","recording":{"frames":[{}]},"brass":0}`,
-  `{"animal":"fox","recording":{"frames":[]},"silver":{}}`,
+  `{"animal":"fox","recording":{"frames":[]},"rods":7,"silver":{}}`,
   `{"animal":"fox","recording":{"frames":[{"x":801}]},"rods":{"depth":801},"brass":[]}`,
 ]
 
