@@ -138,3 +138,27 @@ test "one damaged recording costs none of the others" {
   // What couldn't be read is put by, for anyone who wants to mend it.
   expect tab.stored(:local, "performances.replaced") == damaged
 }
+
+// What another tab does when it records Hare afresh.
+fn record_elsewhere(tab: BrowserTab, is_heard: Bool = true) -> List<Performance> {
+  var performances = one_for_each()
+  performances[1].recording = Recording(List.filled(48, Rods { x: 77 }))
+  tab.store(:local, "performances", json.encode(performances), is_heard: is_heard)
+  performances
+}
+
+test "neither Erase nor Undo destroys a newer recording from another tab" {
+  set_time_limit(120s)
+  (button, is_heard) = (each("Erase Hare’s recording", "Undo"), each(true, false))
+  tab = open_saved(Arrangement { places: [Place { animal: :hare }] }, one_for_each())
+  if button == "Undo" { tab.click("Erase Hare’s recording") }
+  newer = record_elsewhere(tab, is_heard: is_heard)
+  tab.click(button)
+  expect saved_in(tab) == newer
+  expect tab.is_visible("Hare has a newer recording, so that one stays.")
+  expect tab.texts(role(:timer)) == ["0.0 of 0.8 s"]
+
+  // Now that it has been seen here, it can be erased.
+  tab.click("Erase Hare’s recording")
+  expect saved_in(tab) == newer.filter(kept => kept.animal != :hare)
+}
