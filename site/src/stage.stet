@@ -5,7 +5,7 @@ import ./motion/floor_plan { Prop }
 import ./motion/theater { Theater }
 import ./orchestra
 import ./rules/animal { Animal }
-import ./rules/keepsake { Arrangement, gather_troupe, places_of }
+import ./rules/keepsake { Arrangement, gather_troupe, places_of, recording_of }
 import ./rules/lamps { Lamp, LampName }
 import ./rules/recording { Recording, ticks_per_second }
 import ./rules/rods { Rods }
@@ -71,12 +71,16 @@ pub fn cancel_recording() { @theater.troupe.cancel_recording() }
 
 pub fn finish_recording() {
   animal = @theater.troupe.finish_recording() else return
-  trunk.save_recording(animal, @theater.troupe.puppet(animal).recording)
+  trunk.save_recording(
+    animal,
+    recording_of(trunk.performances(), animal),
+    @theater.troupe.puppet(animal).recording,
+  )
 }
 
 pub fn set_recording(animal: Animal, recording: Recording?) {
+  trunk.save_recording(animal, @theater.troupe.puppet(animal).recording, recording)
   @theater.troupe.set_recording(animal, recording)
-  trunk.save_recording(animal, recording)
 }
 
 // Ticks come at one rate on every device, so a recording always plays at the speed it was made.

@@ -20,6 +20,6 @@ pub fn save_arrangement(latest: Arrangement) {
   if latest != arrangement() { @arrangement_slot.set(latest) }
 }
 
-pub fn save_recording(animal: Animal, latest: Recording?) {
-  @performance_slot.change(kept => keep_recording(edit kept, animal, latest))
+pub fn save_recording(animal: Animal, given_up: Recording?, latest: Recording?) {
+  _ = @performance_slot.change(kept => keep_recording(edit kept, animal, given_up, latest))
 }

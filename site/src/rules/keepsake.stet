@@ -49,15 +49,41 @@ fn salvage_performances(text: Str) -> List<Performance>? {
   if good.is_empty() { none } else { good }
 }
 
-// Replaces or erases one animal's saved recording.
-pub fn keep_recording(edit performances: List<Performance>, animal: Animal, latest: Recording?) {
-  claim every kept: Performance {
-    performances.has(kept)
-      == if kept.animal == animal { latest == kept.recording } else { (old performances).has(kept) }
+pub fn recording_of(performances: [Performance], animal: Animal) -> Recording? {
+  performances.last_where(kept => kept.animal == animal)?.recording
+}
+
+// Replaces or erases one animal's saved recording, which should be `given_up`. Returns false if
+// it's some other one.
+pub fn keep_recording(
+  edit performances: List<Performance>,
+  animal: Animal,
+  given_up: Recording?,
+  latest: Recording?,
+) -> Bool {
+  // No recording is lost but the one that was given up, whatever other tabs have saved.
+  claim every kept in old performances {
+    performances.has(kept) or (kept.animal == animal and given_up == kept.recording)
+  }
+
+  // Nothing else stops the change, and then the puppet has just the latest, and the rest their own.
+  claim result
+    == (old performances).all(kept => kept.animal != animal or given_up == kept.recording)
+  claim result or performances == old performances
+  claim if result {
+    every kept: Performance {
+      performances.has(kept)
+        == if kept.animal == animal {
+          latest == kept.recording
+        } else {
+          (old performances).has(kept)
+        }
+    }
   }
 
   performances.retain(kept => kept.animal != animal)
   if latest is some(recording) { performances.push(Performance { animal, recording }) }
+  true
 }
 
 pub fn places_of(troupe: Troupe) -> List<Place> {
