@@ -53,7 +53,8 @@ experimental, and it has only been tried in Chromium.
   while another puppet is being recorded. Between plays they glide toward the start. After each
   tick, every figure is posed from its own rods. A knock changes only how fast limbs spin.
 - *Proved of saving:* Putting one puppet's recording in the saved list, or taking it out, leaves the
-  others. Each puppet gets its own from that list, on stage or in the basket.
+  others, and no recording goes but the one that the caller names. Each puppet gets its own from
+  that list, on stage or in the basket.
 - *Checked by the compiler, for the whole page:* Once the page has loaded, only finishing, Erase and
   its Undo can call the code that replaces, erases or saves a recording. The only other code that
   stores a text is what saves the stage. Only the clock runs a tick.
@@ -78,7 +79,7 @@ tested. The sound is tested only to run without an error.
   ends. A recorded puppet can't be moved by hand, and keeps its recording in the basket.
 - No knock is faster than the rods are moving, so shadows that are left still just overlap.
 - The stage and the recordings are kept in this browser. Another tab sees them when it's reloaded.
-  If two tabs record or erase the same puppet, the later one wins.
+  Erase and Undo never remove a newer recording from another tab, and bring it on stage instead.
 - If a save has a hand rod beyond the arm's length, the hand stays on it, and the elbow gives way.
 - If the device asks for reduced motion, the show opens paused.
 

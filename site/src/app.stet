@@ -19,8 +19,9 @@ claim never uses Troupe.set_recording except [recorder.erase, stage.unpack_theat
 claim never uses Troupe.new except [stage.unpack_theater]
 
 // The same goes for the saved ones. It's only tested that `save_arrangement` leaves them alone.
-claim never uses trunk.save_recording except [stage.finish_recording, recorder.erase]
-claim never uses Storage.set except [trunk.save_recording, trunk.save_arrangement]
+claim never uses trunk.save_take except [stage.finish_recording]
+claim never uses trunk.swap_recording except [recorder.erase]
+claim never uses Storage.set except [trunk.save_take, trunk.swap_recording, trunk.save_arrangement]
 
 // Only the controls that say so can finish or erase.
 claim never uses stage.finish_recording except [recorder.start_or_finish, recorder.finish_when_full]

@@ -1,7 +1,9 @@
 // Making, erasing and bringing back recordings.
 import widgets/toasts
 import ./rules/animal { Animal }
+import ./rules/recording { Recording }
 import ./stage
+import ./trunk
 
 // Whose recording is being made, from the start of the count-in.
 pub live performer = stage.theater.troupe.draft?.animal
@@ -25,14 +27,23 @@ pub action erase(animal: Animal) {
   restart if running for animal
 
   erased = copy (stage.theater.troupe.puppet(animal).recording else return)
-  stage.set_recording(animal, none)
+  is_erased = swap(animal, erased, none)
+  stage.load_recording(animal)
+  if not is_erased { return }
   if not await toasts.show_with_button("{animal.title}’s recording was erased.", "Undo") { return }
-  if stage.theater.troupe.puppet(animal).recording is not none {
-    toasts.show("{animal.title} has a newer recording, so that one stays.")
-    return
-  }
 
   // Bringing it back starts the performance over, which would spoil a recording that's being made.
   await until @performer is none
-  if stage.theater.troupe.puppet(animal).recording is none { stage.set_recording(animal, erased) }
+  _ = swap(animal, none, erased)
+  stage.load_recording(animal)
+}
+
+// Changes what's saved, unless a newer recording has been made meanwhile, in this tab or another.
+fn swap(animal: Animal, given_up: Recording?, latest: Recording?) -> Bool {
+  is_swapped = trunk.swap_recording(animal, given_up, latest)
+  if not is_swapped {
+    toasts.show("{animal.title} has a newer recording, so that one stays.")
+  }
+
+  is_swapped
 }

@@ -7,7 +7,7 @@ import ./orchestra
 import ./rules/animal { Animal }
 import ./rules/keepsake { Arrangement, gather_troupe, places_of, recording_of }
 import ./rules/lamps { Lamp, LampName }
-import ./rules/recording { Recording, ticks_per_second }
+import ./rules/recording { ticks_per_second }
 import ./rules/rods { Rods }
 import ./rules/vector { Vector }
 import ./trunk
@@ -71,16 +71,15 @@ pub fn cancel_recording() { @theater.troupe.cancel_recording() }
 
 pub fn finish_recording() {
   animal = @theater.troupe.finish_recording() else return
-  trunk.save_recording(
-    animal,
-    recording_of(trunk.performances(), animal),
-    @theater.troupe.puppet(animal).recording,
-  )
+  trunk.save_take(animal, @theater.troupe.puppet(animal).recording)
 }
 
-pub fn set_recording(animal: Animal, recording: Recording?) {
-  trunk.save_recording(animal, @theater.troupe.puppet(animal).recording, recording)
-  @theater.troupe.set_recording(animal, recording)
+// Gives a puppet whichever recording is saved for it, or none.
+pub fn load_recording(animal: Animal) {
+  saved = recording_of(trunk.performances(), animal)
+  if saved != @theater.troupe.puppet(animal).recording {
+    @theater.troupe.set_recording(animal, saved)
+  }
 }
 
 // Ticks come at one rate on every device, so a recording always plays at the speed it was made.

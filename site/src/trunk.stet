@@ -4,7 +4,7 @@ import storage
 import ./rules/animal { Animal }
 import ./rules/keepsake {
   Arrangement, Performance, keep_recording, opening_performances, read_arrangement,
-  read_performances,
+  read_performances, recording_of,
 }
 import ./rules/recording { Recording }
 
@@ -20,6 +20,15 @@ pub fn save_arrangement(latest: Arrangement) {
   if latest != arrangement() { @arrangement_slot.set(latest) }
 }
 
-pub fn save_recording(animal: Animal, given_up: Recording?, latest: Recording?) {
-  _ = @performance_slot.change(kept => keep_recording(edit kept, animal, given_up, latest))
+// A take that has just been performed is the newest that there is, so it replaces any other.
+pub fn save_take(animal: Animal, latest: Recording?) {
+  @performance_slot.change(kept => {
+    replaced = recording_of(kept, animal)
+    if not keep_recording(edit kept, animal, replaced, latest) { panic("it has two recordings") }
+  })
+}
+
+// Returns false, and changes nothing, if the puppet's saved recording isn't the one given up.
+pub fn swap_recording(animal: Animal, given_up: Recording?, latest: Recording?) -> Bool {
+  @performance_slot.change(kept => keep_recording(edit kept, animal, given_up, latest))
 }

@@ -162,3 +162,19 @@ test "neither Erase nor Undo destroys a newer recording from another tab" {
   tab.click("Erase Hare’s recording")
   expect saved_in(tab) == newer.filter(kept => kept.animal != :hare)
 }
+
+test "a recording that couldn't be saved can be erased and brought back, and is saved later" {
+  set_time_limit(120s)
+  tab = open_saved(Arrangement { places: [Place { animal: :hare }] }, one_for_each())
+  tab.set_storage_full(true)
+  tab.click("Record Hare")
+  wait(3.4s)
+  tab.click("Finish")
+  expect tab.is_visible("Your changes couldn't be saved on this device.")
+  tab.click("Erase Hare’s recording")
+  expect tab.texts(css(".on-stage")) == ["Hare on stage"]
+
+  tab.set_storage_full(false)
+  for key in ["f8", "enter"] { tab.press(key) }  // That's the newest Undo.
+  expect saved_in(tab).map(kept => kept.recording.frames.size) == [6, 25, 18, 24, 30, 36]
+}

@@ -81,6 +81,7 @@ pub fn keep_recording(
     }
   }
 
+  if performances.any(kept => kept.animal == animal and given_up != kept.recording) { return false }
   performances.retain(kept => kept.animal != animal)
   if latest is some(recording) { performances.push(Performance { animal, recording }) }
   true
