@@ -178,3 +178,13 @@ test "a recording that couldn't be saved can be erased and brought back, and is 
   for key in ["f8", "enter"] { tab.press(key) }  // That's the newest Undo.
   expect saved_in(tab).map(kept => kept.recording.frames.size) == [6, 25, 18, 24, 30, 36]
 }
+
+test "an Undo that's pressed during another puppet's take outlasts a reload" {
+  tab = open_theater()
+  for button in ["Dragon", "Erase Dragon’s recording", "Hare", "Record Hare", "Undo"] {
+    tab.click(button)
+  }
+
+  tab.reload()
+  expect tab.texts(css(".on-stage")) == ["Hare on stage", "Dragon recorded"]
+}
