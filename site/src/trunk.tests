@@ -188,3 +188,22 @@ test "an Undo that's pressed during another puppet's take outlasts a reload" {
   tab.reload()
   expect tab.texts(css(".on-stage")) == ["Hare on stage", "Dragon recorded"]
 }
+
+test "whatever is going on, Undo saves the recording at once, and the stage has it afterward" {
+  set_time_limit(120s)
+  (before_undo, delay, after_undo) = each(
+    ("Pause", 0.2s, "Play"),
+    ("Put Hare away", 0.2s, "Hare"),
+    ("Record Hare", 0.2s, "Finish"),
+    ("Record Hare", 3.4s, "Cancel"),
+  )
+
+  tab = open_saved(Arrangement {}, one_for_each())
+  tab.click("Erase Hare’s recording")
+  tab.click(before_undo)
+  wait(delay)
+  tab.click("Undo")
+  expect saved_in(tab) == one_for_each()
+  tab.click(after_undo)
+  expect tab.texts(css(".on-stage")) == ["Hare recorded", "Dragon recorded"]
+}
