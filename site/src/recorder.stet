@@ -31,10 +31,10 @@ pub action erase(animal: Animal) {
   stage.load_recording(animal)
   if not is_erased { return }
   if not await toasts.show_with_button("{animal.title}’s recording was erased.", "Undo") { return }
-
-  // Bringing it back starts the performance over, which would spoil a recording that's being made.
-  await until @performer is none
   _ = swap(animal, none, erased)
+
+  // Putting it on stage starts the performance over, which would spoil a take that's being made.
+  await until @performer is none
   stage.load_recording(animal)
 }
 
