@@ -207,3 +207,18 @@ test "whatever is going on, Undo saves the recording at once, and the stage has 
   tab.click(after_undo)
   expect tab.texts(css(".on-stage")) == ["Hare recorded", "Dragon recorded"]
 }
+
+test "a recording that a stray R has replaced can be had back, even if nobody was watching" {
+  set_time_limit(120s)
+  tab = open_saved(Arrangement { places: [Place { animal: :hare }] }, one_for_each())
+  tab.set_frame_rate(4)
+  for lamp in ["Brass lamp", "Silver lamp"] { tab.click(lamp) }
+  tab.press("r")
+  wait(33.5s)
+  expect saved_in(tab)[1].recording.frames.size == 1800
+  tab.hide()
+  wait(5m)
+  tab.show()
+  tab.click("Undo")
+  expect saved_in(tab) == one_for_each()
+}
