@@ -222,3 +222,26 @@ test "a recording that a stray R has replaced can be had back, even if nobody wa
   tab.click("Undo")
   expect saved_in(tab) == one_for_each()
 }
+
+test "however a recording leaves the save, Undo brings it back, even one from another tab" {
+  set_time_limit(120s)
+  (way, is_from_elsewhere) = each(("erase", false), ("button", false), ("key", true))
+  tab = open_saved(Arrangement { places: [Place { animal: :hare }] }, one_for_each())
+  if way != "erase" {
+    tab.click("Record Hare")
+    wait(3.4s)
+  }
+
+  before = if is_from_elsewhere { record_elsewhere(tab, is_heard: false) } else { one_for_each() }
+  match way {
+    "erase" => tab.click("Erase Hare’s recording")
+    "button" => tab.click("Finish")
+    else => tab.press("r")
+  }
+
+  expect saved_in(tab) != before
+  tab.click("Undo")
+  expect saved_in(tab) == before
+  expect tab.texts(role(:timer))
+    == [if is_from_elsewhere { "0.0 of 0.8 s" } else { "0.0 of 0.2 s" }]
+}
