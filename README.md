@@ -56,7 +56,7 @@ experimental, and it has only been tried in Chromium.
   others, and no recording goes but the one that the caller names. Each puppet gets its own from
   that list, on stage or in the basket.
 - *Checked by the compiler, for the whole page:* Once the page has loaded, only finishing, Erase and
-  its Undo can call the code that replaces, erases or saves a recording. The only other code that
+  Undo can call the code that replaces, erases or saves a recording. The only other code that
   stores a text is what saves the stage. Only the clock runs a tick.
 - *Only tested:* That a posed figure's shoulder and hand lie on those rods, for all six animals,
   under generated shakes and knocks, and through a recorded brawl. That there are 60 ticks a second.
@@ -74,7 +74,8 @@ tested. The sound is tested only to run without an error.
 
 - A recording has a three-second count-in, and finishes by itself at 30 seconds. It replaces that
   puppet's last one. Canceling, finishing during the count-in or putting the puppet away keeps the
-  old one. Erasing can be undone for ten seconds.
+  old one. Erasing or replacing can be undone for ten seconds, and if a recording finished by
+  itself, until the notice is dismissed.
 - The recordings on stage loop together, and a shorter one holds its last position until the longest
   ends. A recorded puppet can't be moved by hand, and keeps its recording in the basket.
 - No knock is faster than the rods are moving, so shadows that are left still just overlap.

@@ -13,19 +13,21 @@ import ./views/prompter { Prompter }
 import ./views/puppet_panel { PuppetPanel }
 import ./views/screen { Screen }
 
-// Whatever is pressed, only finishing a recording, Erase and its Undo can change one.
-claim never uses Troupe.finish_recording except [stage.finish_recording]
-claim never uses Troupe.set_recording except [recorder.erase, stage.unpack_theater]
+// Whatever is pressed, only finishing a recording, Erase and Undo can change one.
+claim never uses Troupe.finish_recording except [recorder.finish]
+claim never uses Troupe.set_recording except [stage.load_recording, stage.unpack_theater]
+claim never uses stage.load_recording except [recorder.erase, recorder.offer_undo]
 claim never uses Troupe.new except [stage.unpack_theater]
 
 // The same goes for the saved ones. It's only tested that `save_arrangement` leaves them alone.
-claim never uses trunk.save_take except [stage.finish_recording]
-claim never uses trunk.swap_recording except [recorder.erase]
+claim never uses trunk.save_take except [recorder.finish]
+claim never uses trunk.swap_recording except [recorder.erase, recorder.offer_undo]
 claim never uses Storage.set except [trunk.save_take, trunk.swap_recording, trunk.save_arrangement]
 
-// Only the controls that say so can finish or erase.
-claim never uses stage.finish_recording except [recorder.start_or_finish, recorder.finish_when_full]
+// Only the controls that say so can finish or erase, and only those two offer an Undo.
+claim never uses recorder.finish except [recorder.start_or_finish, recorder.finish_when_full]
 claim never uses recorder.erase except [prompter.Playback]
+claim never uses recorder.offer_undo except [recorder.finish, recorder.erase]
 
 // Only the clock moves the rods on, and never without posing the figures.
 claim never uses Troupe.advance except [Theater.advance]

@@ -9,9 +9,12 @@ import ./trunk
 pub live performer = stage.theater.troupe.draft?.animal
 pub live is_counting_in = @performer is not none and stage.theater.troupe.tick < 0
 
+const undo_time = 10s
+const until_dismissed = 0s
+
 pub fn start_or_finish() {
   if @performer is not none {
-    stage.finish_recording()
+    finish(undo_time)
   } else if stage.chosen is some(animal) {
     stage.start_recording(animal)
   }
@@ -20,18 +23,37 @@ pub fn start_or_finish() {
 task finish_when_full {
   run while stage.theater.troupe.is_draft_full()
 
-  stage.finish_recording()
+  // A take that runs out may have been started by a stray key, with nobody watching.
+  finish(until_dismissed)
 }
 
-pub action erase(animal: Animal) {
-  restart if running for animal
+fn finish(offer_time: Duration) {
+  animal = stage.finish_recording() else return
+  latest = stage.theater.troupe.puppet(animal).recording
+  replaced = trunk.save_take(animal, latest) else return
+  offer_undo("{animal.title}’s last recording was replaced.", offer_time, animal, replaced, latest)
+}
 
+pub fn erase(animal: Animal) {
   erased = copy (stage.theater.troupe.puppet(animal).recording else return)
-  is_erased = swap(animal, erased, none)
+  is_erased = swap(animal, copy erased, none)
   stage.load_recording(animal)
-  if not is_erased { return }
-  if not await toasts.show_with_button("{animal.title}’s recording was erased.", "Undo") { return }
-  _ = swap(animal, none, erased)
+  if is_erased {
+    offer_undo("{animal.title}’s recording was erased.", undo_time, animal, erased, none)
+  }
+}
+
+action offer_undo(
+  notice: Text,
+  time: Duration,
+  animal: Animal,
+  earlier: Recording,
+  later: Recording?,
+) {
+  overlap if running
+
+  if not await toasts.show_with_button(notice, "Undo", duration: time) { return }
+  _ = swap(animal, later, copy earlier)
 
   // Putting it on stage starts the performance over, which would spoil a take that's being made.
   await until @performer is none

@@ -68,11 +68,7 @@ pub fn carry(prop: Prop, foot: Vector) { prop.carry_to(foot, edit @theater) }
 pub fn play_or_pause() { @theater.troupe.set_playing(not @theater.troupe.is_playing) }
 pub fn start_recording(animal: Animal) { @theater.troupe.start_recording(animal) }
 pub fn cancel_recording() { @theater.troupe.cancel_recording() }
-
-pub fn finish_recording() {
-  animal = @theater.troupe.finish_recording() else return
-  trunk.save_take(animal, @theater.troupe.puppet(animal).recording)
-}
+pub fn finish_recording() -> Animal? { @theater.troupe.finish_recording() }
 
 // Gives a puppet whichever recording is saved for it, or none.
 pub fn load_recording(animal: Animal) {

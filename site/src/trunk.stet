@@ -21,10 +21,12 @@ pub fn save_arrangement(latest: Arrangement) {
 }
 
 // A take that has just been performed is the newest that there is, so it replaces any other.
-pub fn save_take(animal: Animal, latest: Recording?) {
+// Returns that one, which may have come from another tab.
+pub fn save_take(animal: Animal, latest: Recording?) -> Recording? {
   @performance_slot.change(kept => {
     replaced = recording_of(kept, animal)
     if not keep_recording(edit kept, animal, replaced, latest) { panic("it has two recordings") }
+    replaced
   })
 }
 
