@@ -44,3 +44,12 @@ test "the help lists the keys" {
   tab.click("On with the show")
   expect tab.count(role(:dialog)) == 0
 }
+
+test "holding Escape to close the help leaves a take running" {
+  tab = open_theater()
+  for button in ["Record Hare", "Help"] { tab.click(button) }
+  tab.key_down("escape")
+  tab.key_repeat("escape")
+  tab.key_up("escape")
+  expect tab.count(role(:dialog)) == 0 and tab.is_visible("Finish")
+}

@@ -134,3 +134,12 @@ test "catching a recorded shadow by mistake leaves the keys with the performer" 
   drag_shadow(tab, (-300, 0), (-300, 50))
   expect tab.texts(css(".puppet-panel h2")) == ["Dragon"]
 }
+
+test "a double click on Finish doesn't start recording over the new take" {
+  set_time_limit(120s)
+  tab = hare_alone()
+  tab.click("Record Hare")
+  wait(3.4s)
+  tab.double_click("Finish")
+  expect timer(tab) == "0.0 of 0.4 s"
+}
