@@ -53,3 +53,20 @@ test "holding Escape to close the help leaves a take running" {
   tab.key_up("escape")
   expect tab.count(role(:dialog)) == 0 and tab.is_visible("Finish")
 }
+
+test "no key repeats, unless it moves a rod along" {
+  set_time_limit(120s)
+  command =
+    each(commands.filter(command => command.id is not :body(_, _) | :hand(_, _) | :depth(_)))
+  is_recording = each(false, true)
+  tab = open_theater()
+  if is_recording { tab.click("Record Hare") }
+
+  // The dialog takes the first press, so the page hears only the repeat.
+  tab.click("Help")
+  tab.key_down(command.keys)
+  if tab.count(role(:dialog)) > 0 { tab.click("On with the show") }
+  before = tab.screen()
+  tab.key_repeat(command.keys)
+  expect tab.screen() == before
+}

@@ -143,3 +143,21 @@ test "a double click on Finish doesn't start recording over the new take" {
   tab.double_click("Finish")
   expect timer(tab) == "0.0 of 0.4 s"
 }
+
+test "however heavily it's pressed, the button starts or finishes just one take" {
+  set_time_limit(120s)
+  (way, is_finishing) = (each("double click", "enter", "space"), each(false, true))
+  tab = open_theater()
+  if is_finishing { tab.click("Record Hare") }
+  button = if is_finishing { "Finish" } else { "Record Hare" }
+  if way == "double click" {
+    tab.double_click(button)
+  } else {
+    tab.focus(button)
+    tab.key_down(way)
+    tab.key_repeat(way)
+    tab.key_up(way)
+  }
+
+  expect tab.is_visible(if is_finishing { "Record Hare" } else { "Finish" })
+}
