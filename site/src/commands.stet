@@ -44,7 +44,7 @@ pub fn press(event: KeyEvent) {
   }
 
   cue = @listener.press(event, commands) else return
-  if event.repeat and cue is :turn | :record | :pause { return }
+  if event.repeat and cue is not :body(_, _) | :hand(_, _) | :depth(_) { return }
   obey(cue)
 }
 

@@ -47,7 +47,13 @@ fn is_in_sight(animal: Animal) -> Bool {
 
 pub view Prompter() {
   <div class="prompter">
-    <button class="primary" disabled={stage.chosen is none} on.click={recorder.start_or_finish()}>
+    // A double click or a held Enter would finish a take, and then start recording over it.
+    <button
+      class="primary"
+      disabled={stage.chosen is none}
+      on.click={if event.click_count <= 1 { recorder.start_or_finish() }}
+      on.keydown.enter={if event.repeat { event.prevent_default() }}
+    >
       if recorder.performer is none {
         <Icon name={icons.circle_dot}/>"Record {stage.chosen?.title else ""}"
       } else {
