@@ -245,3 +245,10 @@ test "however a recording leaves the save, Undo brings it back, even one from an
   expect tab.texts(role(:timer))
     == [if is_from_elsewhere { "0.0 of 0.8 s" } else { "0.0 of 0.2 s" }]
 }
+
+test "a puppet that's brought on just before a reload is still there" {
+  tab = open_theater()
+  tab.click("Fox")
+  tab.reload()
+  expect tab.texts(css(".on-stage")) == ["Fox on stage", "Hare on stage", "Dragon recorded"]
+}
