@@ -252,3 +252,28 @@ test "a puppet that's brought on just before a reload is still there" {
   tab.reload()
   expect tab.texts(css(".on-stage")) == ["Fox on stage", "Hare on stage", "Dragon recorded"]
 }
+
+test "each kind of change to the stage is there after a reload that comes at once" {
+  set_time_limit(120s)
+  tab = open_theater()
+  for (control, setting) in [
+    ("Put Dragon away", ""),
+    ("Turn round", ""),
+    ("Distance from the screen", "300"),
+    ("Silver lamp", ""),
+    ("Brass lamp: leaf glass", ""),
+    ("Brass lamp across", "200"),
+    ("Scenery", "Palace"),
+  ] {
+    before = settings_in(tab)
+    if setting.is_empty() { tab.click(control) } else { tab.type(control, setting) }
+    changed = settings_in(tab)
+    tab.reload()
+    expect changed != before and settings_in(tab) == changed
+  }
+}
+
+// All that the page shows, but for the shadows' sizes, which take a moment to follow a rod.
+fn settings_in(tab: BrowserTab) -> List<Text> {
+  tab.screen().lines().filter(line => not line.contains("× size")).map(line => Text(line))
+}
