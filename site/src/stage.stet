@@ -42,10 +42,10 @@ live arrangement = Arrangement {
   scenery: @backdrop,
 }
 
-task save_once_still {
+// It's only a few hundred bytes, and the page may be closed at any moment.
+task save_each_change {
   restart on @arrangement
 
-  await sleep(300ms)
   trunk.save_arrangement(@arrangement)
 }
 
