@@ -104,3 +104,13 @@ test "the prompter says where a shadow has gone when it misses the screen" {
   wait(0.6s)
   expect tab.has_text(css("#hint"), "Drag Hare’s shadow")
 }
+
+test "catching another puppet backstage leaves the keys with the performer" {
+  tab = open_theater()
+  tab.click("Record Hare")
+  carry(tab, (-230, 220), (-230, 260))
+  expect tab.texts(css(".puppet-panel h2")) == ["Hare"]
+  tab.click("Cancel")
+  carry(tab, (-230, 220), (-230, 260))
+  expect tab.texts(css(".puppet-panel h2")) == ["Dragon"]
+}
