@@ -1,6 +1,7 @@
 import widgets/toasts
 import widgets/tooltips
 import ./commands
+import ./hands
 import ./motion/theater { Theater }
 import ./recorder
 import ./rules/troupe { Troupe }
@@ -28,6 +29,9 @@ claim never uses Storage.set except [trunk.save_take, trunk.swap_recording, trun
 claim never uses recorder.finish except [recorder.start_or_finish, recorder.finish_when_full]
 claim never uses recorder.erase except [prompter.Playback]
 claim never uses recorder.offer_undo except [recorder.finish, recorder.erase]
+
+// Only a puppet's own button in the basket can take the keys from a performer.
+claim never uses stage.choose except [basket.Tile, hands.catch_hold]
 
 // Only the clock moves the rods on, and never without posing the figures.
 claim never uses Troupe.advance except [Theater.advance]

@@ -14,10 +14,13 @@ pub fn grip_under(spot: Vector) -> Grip? { grip_at(stage.theater, stage.figures,
 
 pub fn grab(pointer: Int, spot: Vector) {
   grip = grip_under(spot) else return
-
-  // In a scuffle it's easy to catch the wrong shadow, which mustn't take the keys from a performer.
-  if recorder.performer is none { stage.choose(grip.animal) }
+  catch_hold(grip.animal)
   @holds[pointer] = Hold { grip, spot }
+}
+
+// In a scuffle it's easy to catch the wrong puppet, which mustn't take the keys from a performer.
+pub fn catch_hold(animal: Animal) {
+  if recorder.performer is none { stage.choose(animal) }
 }
 
 // Returns false if that pointer holds nothing.
