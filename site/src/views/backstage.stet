@@ -1,4 +1,5 @@
 import browser
+import ../hands
 import ../motion/floor_plan { Prop, prop_at }
 import ../paint/backstage { paint_backstage }
 import ../paint/stencils { Stencil }
@@ -26,7 +27,7 @@ view Floor() {
 
   fn pick_up(event: PointerEvent) {
     prop = prop_at(stage.theater, point_under(event)) else return
-    if prop is :puppet(animal) { stage.choose(animal) }
+    if prop is :puppet(animal) { hands.catch_hold(animal) }
     @carried[event.id] = Carried { prop, offset: prop.foot(stage.theater) - point_under(event) }
   }
 
