@@ -66,3 +66,18 @@ test "two fingers work the two rods at once, and an interruption lets go of both
   wait(0.8s)
   expect (light_at(tab, 402, -100), light_at(tab, 595, -100)) == (:neither, :neither)
 }
+
+test "the wheel swells a shadow around its hand too" {
+  tab = open_theater()
+  tab.click("Put Dragon away")
+  tab.click("Silver lamp")
+  point(tab, 200, 30)
+  tab.pointer_down()
+  for _ in 0..3 { tab.scroll_by(screen(), 0.0, -400.0) }
+  tab.pointer_up()
+  tab.click("Lights down")
+  wait(1s)
+
+  // Hare is now 2.4 times the size, so its forehead is that much further from its hand.
+  expect (light_at(tab, 202, 30), light_at(tab, 661, -277)) == (:neither, :neither)
+}
