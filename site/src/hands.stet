@@ -47,9 +47,7 @@ fn pull(hold: Hold) {
 pub fn push_back(spot: Vector, millimeters: Int) -> Bool {
   hold = @holds.values().first() else Hold { grip: grip_under(spot) else return false, spot }
   if stage.theater.troupe.follows_recording(hold.grip.animal) { return false }
-  aim = stage.aim_of(hold.grip.animal)
-  stage.steer(hold.grip.animal, aim.with_depth(aim.depth + millimeters))
-  pull(hold)
+  stage.steer(hold.grip.animal, hold.grip.pushed_back(hold.spot, millimeters, stage.theater))
   true
 }
 

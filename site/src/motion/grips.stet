@@ -73,6 +73,14 @@ pub fn Grip.pulled_to(self, spot: Vector, theater: Theater) -> Rods {
   }
 }
 
+// Where the rods go to move toward the lamps, so that the shadow swells around `spot`.
+pub fn Grip.pushed_back(self, spot: Vector, millimeters: Int, theater: Theater) -> Rods {
+  aim = theater.troupe.puppet(@animal).aim
+  var pushed = copy theater
+  pushed.troupe.steer(@animal, aim.with_depth(aim.depth + millimeters))
+  @pulled_to(spot, pushed)
+}
+
 // Where the rods go to bring a puppet to `depth`. It slides along a ray of light, so the shadow of
 // its face stays in place and doesn't swell off the screen.
 pub fn aim_at_depth(theater: Theater, animal: Animal, depth: Int) -> Rods {

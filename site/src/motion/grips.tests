@@ -1,5 +1,6 @@
 import ../animals/basket { cut_figure }
 import ../rules/recording { Recording }
+import ../rules/rods { Turn }
 import ../rules/troupe { Troupe }
 
 const figures = Animal.all.map(cut_figure)
@@ -29,4 +30,36 @@ test "an edgewise puppet can still be picked up" {
   theater.troupe.set_on_stage(:fox, true)
   expect grip_at(theater, figures, Vector(each(-20.0, 20.0), -100.0))?.animal == Animal.fox
   expect grip_at(theater, figures, Vector(120.0, -100.0)) is none
+}
+
+type Sway = Int where -150 <= it <= 150
+type Notch = Int where 1 <= it <= 200
+
+test "wherever it is and however finely it turns, the wheel keeps one point under the pointer" (
+  x: Sway,
+  y: Sway,
+  turn: Turn,
+  notch: Notch,
+) {
+  start = Rods { x, y, turn }
+  var theater = Theater(figures, Troupe(_ => start))
+  theater.troupe.set_on_stage(:fox, true)
+  theater.lamps.named(each(LampName.all)).is_lit = false
+  point = each(start.hand(), Vector(-50.0, 100.0), Vector(-50.0, -100.0))
+  spot = theater.shadows()[0].spot_of(point)
+
+  for _ in 0..600 / notch {
+    grip = grip_at(theater, figures, spot) else panic("the shadow has left the pointer")
+    rods = grip.pushed_back(spot, notch, theater)
+    var troupe = Troupe(_ => rods)
+    troupe.set_on_stage(:fox, true)
+    theater = Theater(figures, troupe, lamps: theater.lamps)
+  }
+
+  // Rods are kept in whole millimeters, which is all that it may be off by, each way.
+  shadow = theater.shadows()[0]
+  miss = (shadow.spot_of(point) - spot) / shadow.projection.scale()
+  expect miss.x.abs() <= 1.0 and miss.y.abs() <= 1.0
+  expect shadow.rods
+    == Rods { ..start, x: shadow.rods.x, y: shadow.rods.y, depth: 600 / notch * notch }
 }
