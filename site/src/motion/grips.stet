@@ -75,10 +75,14 @@ pub fn Grip.pulled_to(self, spot: Vector, theater: Theater) -> Rods {
 
 // Where the rods go to move toward the lamps, so that the shadow swells around `spot`.
 pub fn Grip.pushed_back(self, spot: Vector, millimeters: Int, theater: Theater) -> Rods {
-  aim = theater.troupe.puppet(@animal).aim
-  var pushed = copy theater
-  pushed.troupe.steer(@animal, aim.with_depth(aim.depth + millimeters))
-  @pulled_to(spot, pushed)
+  flame = theater.lamps.named(@lamp).flame
+  from = theater.troupe.puppet(@animal).aim
+  to = from.with_depth(from.depth + millimeters)
+
+  // It's the two ends that are rounded, so that a trackpad's many small steps still add up.
+  start = Projection { flame, depth: from.depth }.trace_back(spot).rounded()
+  end = Projection { flame, depth: to.depth }.trace_back(spot).rounded()
+  to.with_shoulder(from.shoulder() + end - start)
 }
 
 // Where the rods go to bring a puppet to `depth`. It slides along a ray of light, so the shadow of

@@ -10,6 +10,8 @@ pub fn Vector.limited_to(self, length: F64) -> Vector {
   if @length() <= length { self } else { self * (length / @length()) }
 }
 
+pub fn Vector.rounded(self) -> Vector { Vector(@x.round(), @y.round()) }
+
 pub fn Vector.dot(self, other: Vector) -> F64 { @x * other.x + @y * other.y }
 
 // Positive if `other` points clockwise from this.
