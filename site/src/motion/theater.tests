@@ -114,3 +114,22 @@ test "no knock is faster than the rod that deals it" {
   // Both are against the cloth, so a shadow moves just as fast as its rod.
   expect (hardest - F64(step * 60)).abs() < 1e-6
 }
+
+test "a shadow that swells across another knocks its limbs" {
+  var troupe = Troupe(animal => Rods { x: if animal == :hare { 400 } else { 0 } })
+  troupe.set_on_stage(:fox, true)
+  troupe.set_on_stage(:hare, true)
+  var theater = Theater(figures, troupe), furthest = 0.0
+  theater.lamps.silver.is_lit = false
+  theater.lamps.brass = theater.lamps.brass.moved_to(800, 1000)
+  at_rest = copy theater.pose(:fox)
+
+  // Hare goes straight back, which sweeps its shadow from 400 to -376, right through Fox's.
+  for tick in 0..60 {
+    theater.troupe.steer(:hare, Rods { x: 400, depth: min(tick * 16, 660) })
+    theater.advance()
+    furthest = max(furthest, widest_gap([theater.pose(:fox)], [at_rest]))
+  }
+
+  expect furthest > 80.0
+}
