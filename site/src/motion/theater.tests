@@ -1,6 +1,6 @@
 import ../animals/basket { cut_figure }
 import ../rules/recording { Recording }
-import ../rules/rods { Rods }
+import ../rules/rods { Rods, Turn }
 import ../rules/vector { Vector }
 import ./pose { expect_held_by }
 
@@ -132,4 +132,49 @@ test "a shadow that swells across another knocks its limbs" {
   }
 
   expect furthest > 80.0
+}
+
+type Sway = Int where -100 <= it <= 100
+type Depth = Int where 0 <= it <= 600
+
+// Where the middle of Hare's body falls on the screen, with Hare's rods at `rods`.
+fn belly_spot(theater: Theater, rods: Rods) -> Vector {
+  belly = theater.pose(:hare).limbs[0].place(Vector(-35.0, 85.0))
+  (flame, depth) = (theater.lamps.brass.flame, F64(rods.depth))
+  across = F64(rods.x - flame.x) + belly.x * rods.breadth()
+  scale = F64(flame.depth) / (F64(flame.depth) - depth)
+  Vector(F64(flame.x) + across * scale, (F64(rods.y) + belly.y) * scale)
+}
+
+test "whichever way the body rod moves a shadow over another, it deals a blow" (
+  x: Sway,
+  y: Sway,
+  depth: Depth,
+  turn: Turn,
+) {
+  from = Rods { x, y: y - 85, depth, turn }
+  aim = each(
+    Rods { ..from, x: x + 4 },
+    Rods { ..from, y: from.y + 4 },
+    from.with_depth(depth + 40),
+    from.with_turn(turn + 40),
+  )
+
+  // Hare moves once by itself, to find the place for Fox.
+  var alone = Theater(figures, Troupe(_ => from))
+  alone.troupe.steer(:hare, aim)
+  alone.advance()
+  spot = belly_spot(alone, alone.pose(:hare).rods)
+  speed = (spot - belly_spot(alone, from)).length() * 60.0
+
+  in_the_way = Rods {}.with_shoulder(spot - Vector(-32.0, 85.0))
+  var troupe = Troupe(animal => if animal == :hare { from } else { in_the_way })
+  troupe.set_on_stage(:fox, true)
+  troupe.set_on_stage(:hare, true)
+  troupe.steer(:hare, aim)
+  var theater = Theater(figures, troupe)
+  theater.lamps.silver.is_lit = false
+
+  // A deep overlap presses at 60 mm a second, unless the shadow is moving slower than that.
+  expect theater.advance() >= min(speed, 60.0) - 1e-6
 }
