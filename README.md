@@ -78,7 +78,8 @@ tested. The sound is tested only to run without an error.
   itself, until the notice is dismissed.
 - The recordings on stage loop together, and a shorter one holds its last position until the longest
   ends. A recorded puppet can't be moved by hand, and keeps its recording in the basket.
-- No knock is faster than the rods are moving, so shadows that are left still just overlap.
+- No knock is faster than the rods are moving the shadows, whether they carry, swell or turn them.
+  So shadows that are left still just overlap, and so do those that only a lamp moves.
 - The stage and the recordings are kept in this browser. Another tab sees them when it's reloaded.
   Erase and Undo never remove a newer recording from another tab, and bring it on stage instead.
 - If a save has a hand rod beyond the arm's length, the hand stays on it, and the elbow gives way.

@@ -1,7 +1,7 @@
 // How a puppet's joints swing. A pose reads the rods, and has no way to move them. It lies in the
 // puppet's own plane, measured from the shoulder, with x toward the puppet's front.
 import math { pi, tau }
-import ../leather/figure { Bone, Figure, arm_bone, body }
+import ../leather/figure { Bone, Figure, arm_bone }
 import ../rules/recording { ticks_per_second }
 import ../rules/rods { Rods }
 import ../rules/vector { Vector }
@@ -91,12 +91,6 @@ pub fn Pose.follow(edit self, rods: Rods) {
       :held | :nodding | :wagging => limb.wobble(flung_out - jolt, parent)
     }
   }
-}
-
-// The speed of whichever rod is moving faster.
-pub fn Pose.rod_speed(self) -> F64 {
-  arm = @limbs.first_where(limb => limb.bone.joint == :led_elbow) else panic("no hand is led")
-  max(@limbs[body].pin_velocity.length(), arm.velocity_at(arm.tip()).length())
 }
 
 // A blow passes through each pin in turn, weaker each time, until it rocks the body on its rod.

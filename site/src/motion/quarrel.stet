@@ -1,6 +1,8 @@
 // Puppets never collide. It's their shadows that meet on the screen, and then the limbs that cast
 // them are knocked aside.
+import ../leather/figure { body }
 import ../rules/optics { is_near_screen }
+import ../rules/recording { ticks_per_second }
 import ../rules/shadows { Shadow }
 import ../rules/vector { Vector }
 import ./pose { Pose, is_placed_alike }
@@ -11,6 +13,7 @@ const firmness = 2.0
 const max_overlap = 30.0
 
 // A round patch of a shadow, cast by `point` of a limb. The rest is measured on the screen.
+// `rod_speed` is how fast the body rod moves this patch, or the hand moves, whichever is more.
 data Patch {
   limb: Size,
   point: Vector,
@@ -23,13 +26,17 @@ data Patch {
 // `away` is the direction in which a patch is pushed, and `speed` is how fast it was hit.
 data Contact { away: Vector, speed: F64, overlap: F64 }
 
-// Knocks each limb whose shadow meets another puppet's. Returns the speed of the hardest blow.
-pub fn quarrel(shadows: [Shadow], edit poses: List<Pose>) -> F64 {
+// Knocks each limb whose shadow meets another puppet's. `earlier` has the same shadows, as they were
+// a tick ago. Returns the speed of the hardest blow.
+pub fn quarrel(shadows: [Shadow], earlier: [Shadow], edit poses: List<Pose>) -> F64 {
   // A knock only sets limbs spinning. It moves no rod, and pulls no part off its pin or its rod.
   claim poses.size == old poses.size
   claim every place, pose in poses { is_placed_alike(pose, (old poses)[place]) }
 
-  patches = shadows.map(shadow => patches_of(shadow, poses[Int(shadow.animal)]))
+  patches = List.filled_by(shadows.size, at => {
+    patches_of(shadows[at], earlier[at], poses[Int(shadows[at].animal)])
+  })
+
   var hardest = 0.0
   for mine, shadow in shadows {
     // A second lamp doubles the shadows, but shouldn't double the blow.
@@ -48,21 +55,25 @@ pub fn quarrel(shadows: [Shadow], edit poses: List<Pose>) -> F64 {
   hardest
 }
 
-fn patches_of(shadow: Shadow, pose: Pose) -> List<Patch> {
+fn patches_of(shadow: Shadow, earlier: Shadow, pose: Pose) -> List<Patch> {
   scale = shadow.projection.scale()
   breadth = shadow.rods.breadth()
-  rod_speed = pose.rod_speed() * scale
+  hand_travel = shadow.spot_of(shadow.rods.hand()) - earlier.spot_of(earlier.rods.hand())
+  hand_speed = hand_travel.length() * F64(ticks_per_second)
   var patches = List<Patch>()
   for number, limb in pose.limbs {
     for point in [(limb.pin + limb.tip()) / 2.0, limb.tip()] {
-      velocity = limb.velocity_at(point) * scale
+      // The body rod carries, swells and turns the whole shadow, and the limb swings within it.
+      spot = shadow.spot_of(point)
+      sweep = (spot - earlier.spot_of(point)) * F64(ticks_per_second)
+      swing = (limb.velocity_at(point) - pose.limbs[body].pin_velocity) * scale
       patches.push(Patch {
         limb: number,
         point,
-        spot: shadow.spot_of(point),
+        spot,
         radius: limb.bone.girth * scale * breadth.abs().sqrt(),
-        velocity: Vector(velocity.x * breadth, velocity.y),
-        rod_speed,
+        velocity: sweep + Vector(swing.x * breadth, swing.y),
+        rod_speed: max(sweep.length(), hand_speed),
       })
     }
   }

@@ -45,7 +45,8 @@ pub fn Theater.advance(edit self) -> ignorable F64 {
     @troupe.puppets[place].recording == old @troupe.puppets[place].recording
   }
 
+  earlier = @shadows()
   @troupe.advance()
   for place, puppet in @troupe.puppets { @poses[place].follow(puppet.rods) }
-  quarrel(@shadows(), edit @poses)
+  quarrel(@shadows(), earlier, edit @poses)
 }
