@@ -55,13 +55,17 @@ experimental, and it has only been tried in Chromium.
 - *Proved of saving:* Putting one puppet's recording in the saved list, or taking it out, leaves the
   others, and no recording goes but the one that the caller names. Each puppet gets its own from
   that list, on stage or in the basket.
-- *Checked by the compiler, for the whole page:* Once the page has loaded, only finishing, Erase and
-  Undo can call the code that replaces, erases or saves a recording. The only other code that
-  stores a text is what saves the stage. Only the clock runs a tick.
+- *Checked by the compiler, for the whole page:* Only finishing, Erase, Undo and loading the show
+  can call the code that replaces, erases or saves a recording. The only other code that stores a
+  text is what saves the stage. Only the buttons under the screen and the keys can start a
+  recording, and only they and putting a puppet away can cancel one. Only the clock runs a tick.
 - *Only tested:* That a posed figure's shoulder and hand lie on those rods, for all six animals,
   under generated shakes and knocks, and through a recorded brawl. That there are 60 ticks a second.
   That the right frames reach the browser's storage and read back the same, and that saving the
-  stage leaves them alone.
+  stage leaves them alone. That Erase and Undo name the right recording to give up, and that Undo is
+  offered for each one that goes.
+- *Not checked:* That the show is loaded only once. Code in stage.stet could also put an older copy
+  of the whole troupe in its place.
 - *Checked at run time:* A saved recording that's out of range or unreadable is left out, and the
   others are kept. If that leaves none, Dragon gets its dance back. Damaged places, lamps or scenery
   each give way to the opening scene's.

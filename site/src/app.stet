@@ -14,7 +14,8 @@ import ./views/prompter { Prompter }
 import ./views/puppet_panel { PuppetPanel }
 import ./views/screen { Screen }
 
-// Whatever is pressed, only finishing a recording, Erase and Undo can change one.
+// Only finishing a recording, Erase and Undo can change one, apart from loading the whole show. No
+// claim can keep `unpack_theater` to the page's start.
 claim never uses Troupe.finish_recording except [recorder.finish]
 claim never uses Troupe.set_recording except [stage.load_recording, stage.unpack_theater]
 claim never uses stage.load_recording except [recorder.erase, recorder.offer_undo]
@@ -25,7 +26,17 @@ claim never uses trunk.save_take except [recorder.finish]
 claim never uses trunk.swap_recording except [recorder.erase, recorder.offer_undo]
 claim never uses Storage.set except [trunk.save_take, trunk.swap_recording, trunk.save_arrangement]
 
-// Only the controls that say so can finish or erase, and only those two offer an Undo.
+// Only the controls that say so can start, cancel, finish or erase. Only the last two offer Undo.
+claim never uses Troupe.start_recording except [recorder.start_or_finish]
+claim never uses recorder.start_or_finish except [prompter.Prompter, commands.press]
+
+claim never uses Troupe.cancel_recording except [
+  prompter.Prompter,
+  commands.press,
+  Troupe.set_on_stage,
+]
+
+claim never uses stage.put_away except [basket.Tile]
 claim never uses recorder.finish except [recorder.start_or_finish, recorder.finish_when_full]
 claim never uses recorder.erase except [prompter.Playback]
 claim never uses recorder.offer_undo except [recorder.finish, recorder.erase]

@@ -26,8 +26,8 @@ data Patch {
 // `away` is the direction in which a patch is pushed, and `speed` is how fast it was hit.
 data Contact { away: Vector, speed: F64, overlap: F64 }
 
-// Knocks each limb whose shadow meets another puppet's. `earlier` has the same shadows, as they were
-// a tick ago. Returns the speed of the hardest blow.
+// Knocks each limb whose shadow meets another puppet's. `earlier` has the same shadows, as they
+// were a tick ago. Returns the speed of the hardest blow.
 pub fn quarrel(shadows: [Shadow], earlier: [Shadow], edit poses: List<Pose>) -> F64 {
   // A knock only sets limbs spinning. It moves no rod, and pulls no part off its pin or its rod.
   claim poses.size == old poses.size

@@ -64,6 +64,11 @@ pub fn Rods.turned_round(self) -> Rods {
 
 // Where the rods are after one tick of being moved toward `aim`.
 pub fn Rods.eased_toward(self, aim: Rods) -> Rods {
+  claim draws_nearer(@x, result.x, aim.x) and draws_nearer(@y, result.y, aim.y)
+  claim draws_nearer(@depth, result.depth, aim.depth) and draws_nearer(@turn, result.turn, aim.turn)
+  claim draws_nearer(@hand_x, result.hand_x, aim.hand_x)
+  claim draws_nearer(@hand_y, result.hand_y, aim.hand_y)
+
   Rods {
     x: ease(@x, aim.x, 4),
     y: ease(@y, aim.y, 4),
@@ -72,6 +77,10 @@ pub fn Rods.eased_toward(self, aim: Rods) -> Rods {
     hand_x: ease(@hand_x, aim.hand_x, 3),
     hand_y: ease(@hand_y, aim.hand_y, 3),
   }
+}
+
+spec fn draws_nearer(from: Int, now: Int, aim: Int) -> Bool {
+  now == aim or from < now < aim or aim < now < from
 }
 
 // Covers one part in `parts` of the way. It always makes progress, and never overshoots.
