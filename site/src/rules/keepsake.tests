@@ -38,3 +38,18 @@ test "a damaged part of the stage is as it was at the opening, and the rest as i
       scenery: if is_damaged.2 { opening.scenery } else { left.scenery },
     }
 }
+
+test "a save that the page once wrote still reads the same" {
+  stage_text = `{"places":[{"animal":"hare","rods":{"x":330,"y":20,"depth":610,"turn":180,`
+    + `"hand_x":170,"hand_y":-4}},{"animal":"dragon"}],"lamps":{"brass":{"flame":{"x":-140,`
+    + `"depth":1050},"glass":"amber","is_lit":true},"silver":{"flame":{"x":140,"depth":1200},`
+    + `"glass":"moon","is_lit":true}},"scenery":"bare"}`
+  rods = Rods { x: 330, y: 20, depth: 610, turn: 180, hand_x: 170, hand_y: -4 }
+  places: List<Place> = [Place { animal: :hare, rods }, Place { animal: :dragon }]
+  expect read_arrangement(stage_text) == Arrangement { places, scenery: :bare }
+
+  recordings_text = `[{"animal":"hare","recording":{"frames":[{"x":330,"y":20,"depth":610,`
+    + `"turn":180,"hand_x":170,"hand_y":-4}]}}]`
+  performances: List<Performance> = [Performance { animal: :hare, recording: Recording([rods]) }]
+  expect read_performances(recordings_text) == performances
+}
