@@ -17,11 +17,26 @@ experimental, and it has only been tried in Chromium.
 
 ## Where the brief was open
 
-- "Without the puppets ever touching" is taken to mean that puppets don't collide. Limbs are knocked
-  when two puppets' *shadows* meet on the screen, however far apart the puppets are. Nothing stops
-  two puppets from being held in the same place, since that could push a recorded rod off its path.
-- A turning puppet's shadow narrows, but all of it is projected from the depth of its body rod. The
-  lamps stay level with the middle of the screen.
+These are questions for the owner. Each says what the page does today.
+
+- **May two puppets be in one place?** "Without the puppets ever touching" is taken to mean that
+  puppets don't collide. Limbs are knocked when two puppets' *shadows* meet on the screen, however
+  far apart the puppets are. Two can be held at the same spot and depth, and then pass through each
+  other. Pushing them apart could move a recorded rod, but each could have depths of its own.
+- **Should a turning puppet be shown in perspective?** All of it is projected from the depth of its
+  body rod. So an edgewise puppet is always a sliver, where a real one would look wider from a lamp
+  to its side. The lamps stay level with the middle of the screen.
+- **May a shadow miss the screen?** It may, and the prompter says so once all of the chosen puppet's
+  have. Otherwise puppets would have to be kept within both beams.
+- **Should carrying a lamp start a quarrel?** Only the rods deal blows, so shadows that a lamp sweeps
+  across each other just overlap.
+- **Should two tabs share one stage?** Each keeps its own, and the one that was changed last is
+  saved whole: its puppets' places, its lamps and its scenery. They could follow each other instead.
+- **Should an unfinished recording be kept?** Closing or reloading the page drops it without asking,
+  and the puppet keeps its old one.
+- **Must a recording outlast a crash?** They're in local storage, where a browser that's killed can
+  lose its last minute of saves. Stet's `:unsent` area is safe from that, but old saves would have
+  to be moved there.
 
 ## The rules
 
@@ -83,9 +98,11 @@ tested. The sound is tested only to run without an error.
 - The recordings on stage loop together, and a shorter one holds its last position until the longest
   ends. A recorded puppet can't be moved by hand, and keeps its recording in the basket.
 - No knock is faster than the rods are moving the shadows, whether they carry, swell or turn them.
-  So shadows that are left still just overlap, and so do those that only a lamp moves.
+  So shadows that are left still just overlap.
 - The stage and the recordings are kept in this browser. Another tab sees them when it's reloaded.
   Erase and Undo never remove a newer recording from another tab, and bring it on stage instead.
+- While a puppet is being recorded, catching another on the screen or backstage moves that one, but
+  leaves the keys with the performer.
 - If a save has a hand rod beyond the arm's length, the hand stays on it, and the elbow gives way.
 - If the device asks for reduced motion, the show opens paused.
 
