@@ -28,8 +28,8 @@ These are questions for the owner. Each says what the page does today.
   to its side. The lamps stay level with the middle of the screen.
 - **May a shadow miss the screen?** It may, and the prompter says so once all of the chosen puppet's
   have. Otherwise puppets would have to be kept within both beams.
-- **Should carrying a lamp start a quarrel?** Only the rods deal blows, so shadows that a lamp sweeps
-  across each other just overlap.
+- **Should carrying a lamp start a quarrel?** Only the rods deal blows, so shadows that a lamp
+  sweeps across each other just overlap.
 - **Should two tabs share one stage?** Each keeps its own, and the one that was changed last is
   saved whole: its puppets' places, its lamps and its scenery. They could follow each other instead.
 - **Should an unfinished recording be kept?** Closing or reloading the page drops it without asking,
@@ -86,8 +86,8 @@ These are questions for the owner. Each says what the page does today.
   each give way to the opening scene's.
 
 The proofs say nothing of a call that panics, and the painter's rest on Stet's experimental model of
-a page. The swinging, where and how hard knocks land, the controls and the backstage picture are only
-tested. The sound is tested only to run without an error.
+a page. The swinging, where and how hard knocks land, the controls and the backstage picture are
+only tested. The sound is tested only to run without an error.
 
 ## Other things that you'll notice
 

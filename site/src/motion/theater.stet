@@ -48,5 +48,6 @@ pub fn Theater.advance(edit self) -> ignorable F64 {
   earlier = @shadows()
   @troupe.advance()
   for place, puppet in @troupe.puppets { @poses[place].follow(puppet.rods) }
+  prove is_posed_from_rods(self)
   quarrel(@shadows(), earlier, edit @poses)
 }
