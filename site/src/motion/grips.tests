@@ -63,3 +63,11 @@ test "wherever it is and however finely it turns, the wheel keeps one point unde
   expect shadow.rods
     == Rods { ..start, x: shadow.rods.x, y: shadow.rods.y, depth: 600 / notch * notch }
 }
+
+test "a large edgewise shadow can be picked up by its belly" {
+  var theater = Theater(figures, Troupe(_ => Rods { x: -60, depth: 700, turn: 89 }))
+  theater.troupe.set_on_stage(:fox, true)
+  theater.lamps.silver.is_lit = false
+  belly = theater.shadows()[0].spot_of(Vector(-50.0, 100.0))
+  expect grip_at(theater, figures, belly)?.animal == Animal.fox
+}
