@@ -71,3 +71,17 @@ test "a large edgewise shadow can be picked up by its belly" {
   belly = theater.shadows()[0].spot_of(Vector(-50.0, 100.0))
   expect grip_at(theater, figures, belly)?.animal == Animal.fox
 }
+
+test "a press on any limb's shadow takes hold of the puppet, however it's held" (
+  animal: Animal,
+  rods: Rods,
+) {
+  var theater = Theater(figures, Troupe(_ => rods))
+  theater.troupe.set_on_stage(animal, true)
+  theater.lamps.named(each(LampName.all)).is_lit = false
+
+  // Each pin goes through the leather, so it's always in the shadow.
+  for limb in theater.pose(animal).limbs {
+    expect grip_at(theater, figures, theater.shadows()[0].spot_of(limb.pin))?.animal == animal
+  }
+}
