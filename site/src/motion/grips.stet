@@ -1,5 +1,6 @@
 // Taking hold of a puppet by its shadow.
 import ../leather/figure { Figure }
+import ../leather/outline { Outline }
 import ../rules/animal { Animal }
 import ../rules/lamps { LampName }
 import ../rules/optics { Projection }
@@ -46,13 +47,12 @@ fn reach_for(shadow: Shadow, theater: Theater, figures: [Figure], spot: Vector) 
     return Reach { grip: Grip { animal, lamp, rod: :hand, offset: from_hand / scale }, miss: 0.0 }
   }
 
-  // An edgewise puppet is only a sliver, so it's treated as if it were a little wider.
-  under = shadow.point_under(spot)
-  point = Vector(under.x * min(1.0, shadow.rods.breadth().abs() * 3.0), under.y)
+  // The miss is measured on the screen, so an edgewise sliver has as much slack as any shadow.
   var miss = 1e9
   for number, limb in theater.pose(animal).limbs {
     edge = figures[Int(animal)].parts[number].cutout.edge
-    miss = min(miss, max(0.0, -edge.depth_of(limb.unplace(point)) * scale))
+    cast = Outline.through(edge.corners.map(corner => shadow.spot_of(limb.place(corner))))
+    miss = min(miss, max(0.0, -cast.depth_of(spot)))
   }
 
   offset = (spot - shadow.spot_of(Vector {})) / scale

@@ -27,9 +27,6 @@ pub data Limb {
 // Where a point of the part's drawing is now.
 pub fn Limb.place(self, drawn: Vector) -> Vector { @pin + (drawn - @bone.pin).rotated(@angle) }
 
-// The point of the part's drawing that's now at `point`.
-pub fn Limb.unplace(self, point: Vector) -> Vector { @bone.pin + (point - @pin).rotated(-@angle) }
-
 pub fn Limb.tip(self) -> Vector { @place(@bone.tip) }
 
 pub fn Limb.velocity_at(self, point: Vector) -> Vector {

@@ -52,9 +52,3 @@ fn cast_by(name: LampName, lamp: Lamp, troupe: Troupe) -> List<Shadow> {
 pub fn Shadow.spot_of(self, point: Vector) -> Vector {
   @projection.cast(@rods.shoulder() + Vector(point.x * @rods.breadth(), point.y))
 }
-
-// The point of the puppet whose shadow falls on `spot`.
-pub fn Shadow.point_under(self, spot: Vector) -> Vector {
-  offset = @projection.trace_back(spot) - @rods.shoulder()
-  Vector(offset.x / @rods.breadth(), offset.y)
-}

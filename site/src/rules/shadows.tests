@@ -26,5 +26,4 @@ test "the nose of a puppet that has turned round falls to the left of its should
 
   expect shadow.spot_of(Vector {}) == Vector(150.0, 40.0)
   expect shadow.spot_of(Vector(120.0, -80.0)) == Vector(-90.0, -120.0)
-  expect shadow.point_under(Vector(-90.0, -120.0)) == Vector(120.0, -80.0)
 }
