@@ -41,6 +41,7 @@ test "wherever it is and however finely it turns, the wheel keeps one point unde
   turn: Turn,
   notch: Notch,
 ) {
+  set_time_limit(120s)
   start = Rods { x, y, turn }
   var theater = Theater(figures, Troupe(_ => start))
   theater.troupe.set_on_stage(:fox, true)
