@@ -15,28 +15,41 @@ experimental, and it has only been tried in Chromium.
 - **Record** one puppet, and then bump its shadow with another's. Dragon comes with a recording.
 - **Set the scene** with the lamps, the scenery and the sound, and press Lights down.
 
-## Where the brief was open
+## The playbill and the show
 
-These are questions for the owner. Each says what the page does today.
+- **Keep scene** adds the stage to the end of the playbill: who is on it, their recordings, the
+  other puppets' rods, both lamps and the scenery. It holds twelve, and refuses a thirteenth.
+- Each scene has a picture of its opening, its length, and a title of up to 40 characters. A blank
+  title reads "Scene" and its place in the order.
+- A scene can be moved, removed, replaced by the stage, or put on stage. That gives its cast just
+  the recordings that they have in it, or none. Everyone else goes to the basket and keeps theirs.
+  All but moving can be undone for ten seconds.
+- The playbill outlasts a reload, and the page says if it couldn't be saved. Working in one tab
+  never loses a scene that was kept in another, and a damaged scene costs only itself.
+- During a take, scenes can't be kept, replaced, put on stage or played.
+- **Play show** puts the lights down, and **Play from here** starts at a chosen scene. Each title
+  stands on the dark cloth for two seconds, and the lit lamps rise for one. The recordings play
+  once, until the longest ends, or five seconds pass if there are none. The lamps fade for one
+  second. "The End" stays until Stop or Escape, which also leave earlier. Pause and P halt it.
+- In a show, unrecorded puppets can be moved and can jostle the others, but none of that is kept.
+  Nothing can be recorded or erased, and the cast, lamps and scenery can't be changed. Leaving or
+  reloading brings back the stage as it was.
 
-- **May two puppets be in one place?** "Without the puppets ever touching" is taken to mean that
-  puppets don't collide. Limbs are knocked when two puppets' *shadows* meet on the screen, however
-  far apart the puppets are. Two can be held at the same spot and depth, and then pass through each
-  other. Pushing them apart could move a recorded rod, but each could have depths of its own.
-- **Should a turning puppet be shown in perspective?** All of it is projected from the depth of its
-  body rod. So an edgewise puppet is always a sliver, where a real one would look wider from a lamp
-  to its side. The lamps stay level with the middle of the screen.
-- **May a shadow miss the screen?** It may, and the prompter says so once all of the chosen puppet's
-  have. Otherwise puppets would have to be kept within both beams.
-- **Should carrying a lamp start a quarrel?** Only the rods deal blows, so shadows that a lamp
-  sweeps across each other just overlap.
-- **Should two tabs share one stage?** Each keeps its own, and the one that was changed last is
-  saved whole: its puppets' places, its lamps and its scenery. They could follow each other instead.
-- **Should an unfinished recording be kept?** Closing or reloading the page drops it without asking,
-  and the puppet keeps its old one.
-- **Must a recording outlast a crash?** They're in local storage, where a browser that's killed can
-  lose its last minute of saves. Stet's `:unsent` area is safe from that, but old saves would have
-  to be moved there.
+## Rules and limits of the stage
+
+- Puppets never collide. Limbs are knocked when two puppets' *shadows* meet on the screen, however
+  far apart the puppets are. Two can be held at the same spot and depth, and pass through each
+  other.
+- A turning puppet isn't shown in perspective. All of it is projected from the depth of its body
+  rod, so an edgewise puppet is always a sliver. The lamps stay level with the middle of the screen.
+- A shadow may miss the screen, and the prompter says so once all of the chosen puppet's have.
+- Only the rods deal blows, so shadows that a lamp sweeps across each other just overlap.
+- Each tab has its own stage, and the one that was changed last is saved whole: its puppets' places,
+  its lamps and its scenery.
+- Closing or reloading the page drops an unfinished recording without asking, and the puppet keeps
+  its old one.
+- The stage and the puppets' own recordings are in local storage, where a browser that's killed can
+  lose its last minute of saves.
 
 ## The rules
 
@@ -104,7 +117,11 @@ only tested. The sound is tested only to run without an error.
 - While a puppet is being recorded, catching another on the screen or backstage moves that one, but
   leaves the keys with the performer.
 - If a save has a hand rod beyond the arm's length, the hand stays on it, and the elbow gives way.
-- If the device asks for reduced motion, the show opens paused.
+- If the device asks for reduced motion, the stage opens paused.
+- Two amber lamps are turned down, so that the cloth stays amber.
+- With the lights down, a slider carries the chosen puppet toward the lamps. N chooses the next
+  puppet on stage, except during a take.
+- P does nothing while Pause is disabled.
 
 ## The code
 
