@@ -70,3 +70,13 @@ test "no key repeats, unless it moves a rod along" {
   tab.key_repeat(command.keys)
   expect tab.screen() == before
 }
+
+test "P pauses only while Pause is enabled" {
+  tab = open_theater()
+  tab.click("Put Dragon away")
+  tab.press("p")
+  expect tab.is_disabled("Pause")
+  tab.click("Dragon")
+  tab.press("p")
+  expect tab.is_enabled("Play")
+}

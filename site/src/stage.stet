@@ -65,7 +65,12 @@ pub fn set_backdrop(choice: Scenery) { @backdrop = choice }
 pub fn set_lamp(name: LampName, lamp: Lamp) { @theater.lamps.named(name) = lamp }
 pub fn carry(prop: Prop, foot: Vector) { prop.carry_to(foot, edit @theater) }
 
-pub fn play_or_pause() { @theater.troupe.set_playing(not @theater.troupe.is_playing) }
+pub live can_pause = @theater.troupe.length() > 0
+
+pub fn play_or_pause() {
+  if @can_pause { @theater.troupe.set_playing(not @theater.troupe.is_playing) }
+}
+
 pub fn start_recording(animal: Animal) { @theater.troupe.start_recording(animal) }
 pub fn cancel_recording() { @theater.troupe.cancel_recording() }
 pub fn finish_recording() -> Animal? { @theater.troupe.finish_recording() }

@@ -72,7 +72,7 @@ pub view Prompter() {
 view Playback() {
   live is_playing = stage.theater.troupe.is_playing
 
-  <button disabled={stage.theater.troupe.length() == 0} on.click={stage.play_or_pause()}>
+  <button disabled={not stage.can_pause} on.click={stage.play_or_pause()}>
     if @is_playing { <Icon name={icons.pause}/>"Pause" } else { <Icon name={icons.play}/>"Play" }
   </button>
   if stage.chosen is some(animal) and stage.theater.troupe.follows_recording(animal) {
