@@ -21,6 +21,7 @@ view Tile(animal: Animal) {
     <button
       class="plain tile"
       aria-label={animal.title}
+      aria-describedby="whereabouts-{animal.name}"
       aria-pressed={stage.chosen == animal}
       on.click={stage.choose(animal)}
     >
@@ -31,7 +32,7 @@ view Tile(animal: Animal) {
         on.mount={paint_portrait(element, animal)}
       ></canvas>
       <strong>{animal.title}</strong>
-      <small>{whereabouts(@is_on_stage, @is_recorded)}</small>
+      <small id="whereabouts-{animal.name}">{whereabouts(@is_on_stage, @is_recorded)}</small>
     </button>
     if @is_on_stage {
       <button
@@ -47,7 +48,8 @@ view Tile(animal: Animal) {
 }
 
 table whereabouts(is_on_stage: Bool, is_recorded: Bool) -> Str {
-  false | _     => "in the basket"
+  false | false => "in the basket"
+  false | true  => "in the basket, recorded"
   true  | false => "on stage"
   true  | true  => "recorded"
 }

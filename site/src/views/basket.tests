@@ -23,3 +23,10 @@ test "the controls pass to whoever is left, until the stage is empty" {
   expect tab.is_visible("Nobody is on stage.")
   expect tab.name_of(screen()) == "The cotton screen, with 0 shadows"
 }
+
+test "a puppet in the basket shows whether it has a recording" {
+  tab = open_theater()
+  for button in ["Put Hare away", "Put Dragon away"] { tab.click(button) }
+  expect tab.texts("Hare") == ["Hare in the basket"]
+  expect tab.texts("Dragon") == ["Dragon in the basket, recorded"]
+}
