@@ -1,6 +1,6 @@
 // Helpers for the page tests. Places on the screen are in millimeters from its middle.
 import json
-import test_tabs { BrowserTab, css, open_blank_tab, open_tab, wait }
+import test_tabs { BrowserTab, TestColor, css, open_blank_tab, open_tab, wait }
 import ./rules/keepsake { Arrangement, Performance }
 
 pub fn screen() -> Text { css("#screen") }
@@ -43,9 +43,13 @@ pub fn drag_shadow(tab: BrowserTab, from: (Int, Int), to: (Int, Int)) {
 // Which of the amber and blue lamps reach a place on the screen.
 pub type Light = both | only_amber | only_blue | neither
 
-pub fn light_at(tab: BrowserTab, x: Int, y: Int) -> Light {
+pub fn color_on_cloth(tab: BrowserTab, x: Int, y: Int) -> TestColor {
   (across, down) = pixel(tab, x, y)
-  color = tab.color_at(screen(), across, down)
+  tab.color_at(screen(), across, down)
+}
+
+pub fn light_at(tab: BrowserTab, x: Int, y: Int) -> Light {
+  color = color_on_cloth(tab, x, y)
   if color.r > 90 {
     if color.b * 10 > color.r * 3 { :both } else { :only_amber }
   } else {
@@ -54,7 +58,4 @@ pub fn light_at(tab: BrowserTab, x: Int, y: Int) -> Light {
 }
 
 // Nearly all of the red comes from the amber lamp. It's over 200 in full light, and 20 in none.
-pub fn red_at(tab: BrowserTab, x: Int, y: Int) -> Int {
-  (across, down) = pixel(tab, x, y)
-  tab.color_at(screen(), across, down).r
-}
+pub fn red_at(tab: BrowserTab, x: Int, y: Int) -> Int { color_on_cloth(tab, x, y).r }

@@ -7,7 +7,7 @@ import ../leather/scenery { Scenery }
 import ../motion/grips { hand_radius }
 import ../motion/pose { Pose }
 import ../motion/theater { Theater }
-import ../rules/lamps { Lamp, LampName }
+import ../rules/lamps { Lamp, LampName, Lamps }
 import ../rules/optics { screen_width }
 import ../rules/shadows { Shadow }
 import ../rules/vector { Vector }
@@ -57,11 +57,20 @@ pub fn ScreenPainter.paint(edit self, theater: Theater, scenery: Scenery) {
   if replace(edit @scenery_on_cloth, scenery) != scenery { paint_cloth(@cloth, scenery) }
   @pen.fill_style = "rgb(20 13 16)"
   @pen.fill_rect(0, 0, width, height)
+  @pen.global_alpha = wick_of(theater.lamps)
   for name in LampName.all {
     if theater.lamps.named(name).is_lit { @add_light(name, theater) }
   }
 
+  @pen.global_alpha = 1.0
   @pen.draw_image(@cloth.canvas, 0, 0)
+}
+
+// Two amber lamps give more red and green than a canvas can show, which leaves lemon yellow. So
+// both are turned down.
+fn wick_of(lamps: Lamps) -> F64 {
+  are_both_amber = [lamps.brass, lamps.silver].all(lamp => lamp.is_lit and lamp.glass == :amber)
+  if are_both_amber { 0.56 } else { 1.0 }
 }
 
 fn ScreenPainter.add_light(edit self, name: LampName, theater: Theater) {

@@ -1,5 +1,5 @@
 import test_tabs { BrowserTab, css, wait }
-import ../audience { light_at, open_theater, pixel, red_at, screen }
+import ../audience { color_on_cloth, light_at, open_theater, pixel, red_at, screen }
 
 with test_tabs
 
@@ -113,4 +113,20 @@ test "catching another puppet backstage leaves the keys with the performer" {
   tab.click("Cancel")
   carry(tab, (-230, 220), (-230, 260))
   expect tab.texts(css(".puppet-panel h2")) == ["Dragon"]
+}
+
+test "two amber lamps leave the cloth amber, and no darker than one does" {
+  tab = open_theater()
+  for button in ["Put Dragon away", "Silver lamp: amber glass", "Silver lamp"] { tab.click(button) }
+  wait(0.4s)
+  alone = color_on_cloth(tab, 0, 0)
+  tab.click("Silver lamp")
+  wait(0.4s)
+  expect red_at(tab, 0, 0) >= alone.r
+  for x in [-700, -350, 0, 700] {
+    color = color_on_cloth(tab, x, 0)
+
+    // Amber has about two thirds as much green as red, and lemon has as much.
+    expect 55 < color.g * 100 / color.r < 75
+  }
 }
