@@ -1,5 +1,5 @@
 import test_tabs { BrowserTab, wait }
-import ./audience { drag_shadow, light_at, open_theater, pixel, point, screen }
+import ./audience { color_on_cloth, drag_shadow, light_at, open_theater, pixel, point, screen }
 
 with test_tabs
 
@@ -80,4 +80,22 @@ test "the wheel swells a shadow around its hand too" {
 
   // Hare is now 2.4 times the size, so its forehead is that much further from its hand.
   expect (light_at(tab, 202, 30), light_at(tab, 661, -277)) == (:neither, :neither)
+}
+
+test "the hand's ring has both pale and dark in it, in full light, in moon light and on a shadow" {
+  tab = open_theater()
+  tab.click("Put Dragon away")
+  place = each("full light", "moon light", "shadow")
+  if place == "moon light" { tab.click("Brass lamp") }
+  if place == "shadow" { drag_shadow(tab, (200, 30), (370, 80)) }
+  wait(1s)
+
+  // This is the ring's right side, which is on Hare's coat once the hand has been led there.
+  hand = if place == "shadow" { Vector(372.0, 81.0) } else { Vector(202.0, 30.0) }
+  greens = List.filled_by(20, step => {
+    spot = (hand + Vector.polar(56.0, F64(step) * 0.05 - 0.5)).rounded()
+    color_on_cloth(tab, spot.x.to_int_clamped(), spot.y.to_int_clamped()).g
+  })
+
+  expect greens.count(green => green > 220) >= 5 and greens.count(green => green < 60) >= 3
 }

@@ -143,9 +143,6 @@ fn ScreenPainter.stamp(self, shape: Path2D, spot: Vector, scale: F64, blur: F64)
 // Draws a ring round each hand that's free to be led.
 pub fn ScreenPainter.ring_hands(self, theater: Theater) {
   shadows = theater.shadows()
-  @pen.set_line_dash([5, 7])
-  @pen.line_width = 2.5
-  @pen.stroke_style = "rgb(170 44 24 / 0.8)"
   for shadow in shadows {
     if shadow.lamp != shadows[0].lamp or theater.troupe.follows_recording(shadow.animal) {
       continue
@@ -154,8 +151,18 @@ pub fn ScreenPainter.ring_hands(self, theater: Theater) {
     hand = pixel_of(shadow.spot_of(shadow.rods.hand()))
     @pen.begin_path()
     @pen.arc(hand.x, hand.y, hand_radius * pixels_per_mm, 0, tau)
-    @pen.stroke()
+
+    // Pale dashes on a dark band show in any light, and in none.
+    @trace([], 7.0, "rgb(110 24 14)")
+    @trace([9.0, 6.0], 3.5, "rgb(255 244 214)")
   }
+}
+
+fn ScreenPainter.trace(self, dashes: [F64], thickness: F64, color: Str) {
+  @pen.set_line_dash(dashes)
+  @pen.line_width = thickness
+  @pen.stroke_style = color
+  @pen.stroke()
 }
 
 fn pixel_of(spot: Vector) -> Vector { spot * pixels_per_mm + Vector(F64(width), F64(height)) / 2.0 }
