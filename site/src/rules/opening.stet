@@ -4,12 +4,13 @@ import ./recording { Frames, Recording }
 import ./rods { Rods }
 import ./vector { Vector }
 
+// All six heads show when everyone comes on together.
 pub table entrance(animal: Animal) -> Rods {
-  :fox      => Rods { x: -30, y: 30, depth: 30 }
+  :fox      => Rods { x: -60, y: 160, depth: 10, hand_x: 90, hand_y: 100 }
   :hare     => Rods { x: 330, y: 20, depth: 10, turn: 180, hand_x: 130, hand_y: 10 }
-  :rooster  => Rods { x: -480, y: 30, depth: 20 }
-  :monkey   => Rods { x: 520, y: -110, depth: 40, turn: 180 }
-  :elephant => Rods { x: -160, y: -100, depth: 70 }
+  :rooster  => Rods { x: 600, y: -10, depth: 10, turn: 180, hand_x: 70, hand_y: 110 }
+  :monkey   => Rods { x: 170, y: -190, depth: 10, hand_x: 70, hand_y: 60 }
+  :elephant => Rods { x: -560, y: 130, depth: 10 }
   :dragon   => Rods { x: -230, y: -50, depth: 220, hand_x: 140, hand_y: 20 }
 }
 
