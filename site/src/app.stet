@@ -56,7 +56,7 @@ view Page() {
     <Marquee are_lights_down={edit @are_lights_down}/>
     <div class="house">
       <Screen shows_rings={not @are_lights_down}/>
-      <Prompter/>
+      <Prompter are_lights_down={@are_lights_down}/>
     </div>
     if not @are_lights_down {
       <Basket/>

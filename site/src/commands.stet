@@ -14,6 +14,7 @@ pub type Cue =
   | hand(x: Int, y: Int)
   | depth(Int)
   | turn
+  | next_puppet
   | record
   | cancel
   | pause
@@ -30,6 +31,7 @@ pub const commands: List<Command<Cue>> = [
   Command { id: :depth(1), label: "Toward the lamps", keys: "e" },
   Command { id: :depth(-1), label: "Toward the screen", keys: "q" },
   Command { id: :turn, label: "Turn round", keys: "t" },
+  Command { id: :next_puppet, label: "Next puppet", keys: "n" },
   Command { id: :record, label: "Record, or finish", keys: "r" },
   Command { id: :cancel, label: "Cancel a recording", keys: "escape" },
   Command { id: :pause, label: "Pause, or play", keys: "p" },
@@ -59,6 +61,7 @@ fn obey(cue: Cue) {
     }
     :depth(way) => hands.set_depth(animal, aim.depth + way * nudge)
     :turn => stage.turn_round(animal)
+    :next_puppet => hands.catch_next()
     :record => recorder.start_or_finish()
     :cancel => stage.cancel_recording()
     :pause => stage.play_or_pause()

@@ -80,3 +80,15 @@ test "P pauses only while Pause is enabled" {
   tab.press("p")
   expect tab.is_enabled("Play")
 }
+
+test "with the lights down, N goes round the puppets on stage, except during a take" {
+  tab = open_theater()
+  for button in ["Fox", "Lights down"] { tab.click(button) }
+  for name in ["Hare", "Dragon", "Fox", "Hare"] {
+    tab.press("n")
+    expect tab.is_visible("Record {name}")
+  }
+
+  for key in ["r", "n", "e"] { tab.press(key) }
+  expect tab.is_disabled("Hare: change puppets") and tab.value("Distance from the screen") == "50"
+}

@@ -23,6 +23,13 @@ pub fn catch_hold(animal: Animal) {
   if recorder.performer is none { stage.choose(animal) }
 }
 
+// Goes round the puppets on stage, in the basket's order.
+pub fn catch_next() {
+  held = stage.chosen else return
+  cast = stage.theater.troupe.on_stage()
+  catch_hold(cast.first_where(animal => Int(animal) > Int(held)) else cast[0])
+}
+
 // Returns false if that pointer holds nothing.
 pub fn drag(pointer: Int, spot: Vector) -> Bool {
   edit hold = @holds.get(pointer) else return false

@@ -6,6 +6,7 @@ import ../rules/optics { is_near_screen }
 import ../rules/recording { max_ticks, ticks_per_second }
 import ../rules/vector { Vector }
 import ../stage
+import ./puppet_panel { DimControls }
 
 var has_mouse = not Window.matches_media("(pointer: coarse)")
 
@@ -45,7 +46,7 @@ fn is_in_sight(animal: Animal) -> Bool {
   })
 }
 
-pub view Prompter() {
+pub view Prompter(are_lights_down: Bool) {
   <div class="prompter">
     // A double click or a held Enter would finish a take, and then start recording over it.
     <button
@@ -65,6 +66,7 @@ pub view Prompter() {
     } else {
       <button on.click={stage.cancel_recording()}>"Cancel"</button>
     }
+    if are_lights_down { <DimControls/> }
     <p id="hint" role="status">{@hint}</p>
   </div>
 }

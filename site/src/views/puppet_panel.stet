@@ -1,5 +1,6 @@
 import icons { Icon }
 import ../hands
+import ../recorder
 import ../rules/animal { Animal }
 import ../rules/optics { max_puppet_depth }
 import ../rules/rods { half_turn }
@@ -28,18 +29,7 @@ view RodControls(animal: Animal) {
     </button>
   </header>
   <div class="sliders">
-    <span>"Screen"</span>
-    <input
-      type="range"
-      aria-label="Distance from the screen"
-      min="0"
-      max={max_puppet_depth}
-      step="10"
-      disabled={@is_recorded}
-      value={Int(@aim.depth)}
-      on.input={hands.set_depth(animal, value)}
-    />
-    <span>"Lamps"</span>
+    <DepthSlider animal={animal}/>
     <span>"Face left"</span>
     <input
       type="range"
@@ -53,6 +43,39 @@ view RodControls(animal: Animal) {
     />
     <span>"Face right"</span>
   </div>
+}
+
+// What's left of the panel when the lights are down.
+pub view DimControls() {
+  animal = stage.chosen else return
+
+  <div class="dim-controls">
+    <button
+      class="ghost"
+      aria-label="{animal.title}: change puppets"
+      data-tip="Change puppets"
+      disabled={recorder.performer is not none}
+      on.click={hands.catch_next()}
+    >
+      <Icon name={icons.hand}/>{animal.title}
+    </button>
+    <div class="sliders"><DepthSlider animal={animal}/></div>
+  </div>
+}
+
+view DepthSlider(animal: Animal) {
+  <span>"Screen"</span>
+  <input
+    type="range"
+    aria-label="Distance from the screen"
+    min="0"
+    max={max_puppet_depth}
+    step="10"
+    disabled={stage.theater.troupe.follows_recording(animal)}
+    value={Int(stage.aim_of(animal).depth)}
+    on.input={hands.set_depth(animal, value)}
+  />
+  <span>"Lamps"</span>
 }
 
 view ShadowSizes(animal: Animal) {

@@ -1,4 +1,4 @@
-import test_tabs { css, wait }
+import test_tabs { css, open_blank_tab, wait }
 import ../audience { light_at, open_theater, red_at }
 
 with test_tabs
@@ -25,4 +25,23 @@ test "a puppet is a sliver when it's edgewise, and faces the other way beyond th
   expect (light_at(tab, 265, -100), light_at(tab, 395, -100)) == (:neither, :both)
   tab.click("Turn round")
   expect tab.value("Turn") == "0"
+}
+
+test "with the lights down, a finger can change puppets and slide one toward the lamps" {
+  tab = open_blank_tab()
+  tab.add_touch_screen()
+  tab.resize(390, 844)
+  tab.visit("/")
+  tab.set_frame_rate(5)
+  for button in ["Lights down", "Hare: change puppets"] { tab.tap(button) }
+  slider = "Distance from the screen"
+  expect tab.is_disabled(slider)
+  tab.tap("Dragon: change puppets")
+  box = tab.bounding_box(slider)
+  tab.finger_down(slider, 10.0, box.height / 2.0)
+  tab.finger_move(slider, box.width, box.height / 2.0)
+  tab.finger_up()
+  tab.tap("Lights up")
+  wait(0.8s)
+  expect tab.texts(css(".shadow-sizes li"))[0] == "Brass lamp’s shadow: 4.2× size, 64 mm blur"
 }
