@@ -91,3 +91,19 @@ h1, h2 {
 
 h1 { font-size: 1.85rem; font-style: italic; }
 h2 { font-size: 1.3rem; }
+
+/* A low window has no room above or below the frame, so the buttons stand beside it. */
+@media (height < 38rem) and (orientation: landscape) {
+  main.lights-down {
+    grid-template: "screen marquee" "screen prompter" 1fr / minmax(0, 1fr) 12.5rem;
+    gap: 0.3rem 0.6rem;
+    max-width: calc((100dvh - 2.5rem) * 16 / 9 + 15.5rem);
+    padding: 0.5rem;
+  }
+
+  .lights-down h1 { display: none; }
+  .lights-down .house { display: contents; }
+  .lights-down .house .proscenium { grid-area: screen; align-self: start; }
+  .lights-down .house .prompter { grid-area: prompter; align-self: end; gap: 0.25rem; margin: 0; }
+  .lights-down button { padding-inline: 0.6rem; }
+}

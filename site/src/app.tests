@@ -1,5 +1,5 @@
-import test_tabs { css, wait }
-import ./audience { drag_shadow, light_at, open_theater, red_at, screen }
+import test_tabs { css, open_blank_tab, wait }
+import ./audience { drag_shadow, expect_all_in_sight, light_at, open_theater, red_at, screen }
 
 with test_tabs
 
@@ -36,6 +36,20 @@ test "the page fits a phone" {
   tab = open_theater()
   tab.resize(360, 740)
   expect not tab.overflows_horizontally(css("html"))
+}
+
+test "with the lights down, the frame and the buttons fit a phone on its side, and other windows" {
+  set_time_limit(120s)
+  (width, height) = each((844, 390), (667, 375), (915, 340), (1024, 610), (390, 844))
+  tab = open_blank_tab()
+  tab.add_touch_screen()
+  tab.resize(width, height)
+  tab.visit("/")
+  tab.set_frame_rate(5)
+  for button in ["Dragon", "Lights down"] { tab.click(button) }
+  expect_all_in_sight(tab, width, height)
+  tab.click("Record Dragon")
+  expect_all_in_sight(tab, width, height)
 }
 
 test "the show waits to be played, for someone who asks for less motion" {

@@ -59,3 +59,15 @@ pub fn light_at(tab: BrowserTab, x: Int, y: Int) -> Light {
 
 // Nearly all of the red comes from the amber lamp. It's over 200 in full light, and 20 in none.
 pub fn red_at(tab: BrowserTab, x: Int, y: Int) -> Int { color_on_cloth(tab, x, y).r }
+
+// The frame and every control are wholly in the window, and no control is over the frame.
+pub fn expect_all_in_sight(tab: BrowserTab, width: Int, height: Int) {
+  frame = tab.bounding_box(css(".proscenium"))
+  controls = tab.bounding_boxes(css("button, select, input"))
+  expect controls.filter(box => box.overlaps(frame)) == []
+  cut_off = (controls + [frame]).filter(box => {
+    box.x < 0.0 or box.y < 0.0 or box.x + box.width > F64(width) or box.y + box.height > F64(height)
+  })
+
+  expect cut_off == []
+}

@@ -5,3 +5,8 @@
   .ghost { gap: 0; padding-inline: 0.55rem; }
   .ghost span { width: 0; overflow: hidden; }
 }
+
+@media (height < 38rem) and (orientation: landscape) {
+  .beside .ghost { gap: 0; }
+  .beside .ghost span { width: 0; overflow: hidden; }
+}

@@ -7,7 +7,7 @@ import ./help { Help }
 pub view Marquee(edit are_lights_down: Bool) {
   var shows_help = false
 
-  <header class="marquee">
+  <header class="marquee" class.beside={@are_lights_down}>
     <h1>"Behind the Cotton Screen"</h1>
     <div class="row">
       <select aria-label="Scenery" value={stage.backdrop} on.change={stage.set_backdrop(value)}>
