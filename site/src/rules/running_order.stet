@@ -1,0 +1,34 @@
+// The scenes' titles and their order. These are kept apart from the scenes, so that changing them
+// can't change what's in one.
+import json { Json }
+import unicode
+
+pub const max_scenes = 12
+const max_title_length = 40
+
+// Scenes play in the order of their ranks, which needn't be next to each other.
+pub data Label is Json { title: Text = "", rank: Int = 0 }
+
+pub data Entry { key id: Text, label: Label }
+
+// A scene whose label is lost or damaged is still listed, first and with no title.
+pub fn running_order(ids: [Text], labels: Map<Text, Label>) -> List<Entry> {
+  entries = ids.map(id => Entry { id, label: labels.get(id) else Label {} })
+  entries.sorted_by(entry => (entry.label.rank, entry.id[..]))
+}
+
+// Going by the clock puts a new scene after one that has just been removed too, and may come back.
+pub fn rank_at_end(entries: [Entry], now_ms: Int) -> Int {
+  var rank = now_ms
+  for entry in entries { rank = max(rank, entry.label.rank + 1) }
+  rank
+}
+
+// An emoji or an accented letter is one character, however it's spelled.
+pub fn fit_title(typed: Str) -> Text { unicode.first_graphemes(typed, max_title_length) }
+
+// What a scene is called, if it has this many before it.
+pub fn Label.name(self, place: Int) -> Text {
+  title = unicode.trim(@title)
+  if title.is_empty() { "Scene {place + 1}" } else { title }
+}

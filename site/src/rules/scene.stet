@@ -1,0 +1,37 @@
+// A scene is the stage as it was kept, with its own copies of its cast's recordings.
+import json { Json }
+import ../leather/scenery { Scenery }
+import ./keepsake { Arrangement, Performance, Place, gather_troupe, places_of }
+import ./lamps { Lamps }
+import ./recording { ticks_per_second }
+import ./troupe { Troupe }
+
+const unrecorded_ticks = 5 * ticks_per_second
+
+pub data Scene is Json { arrangement: Arrangement, performances: List<Performance> }
+
+// Those in the basket are left out, and so are their recordings.
+pub fn Scene.new(troupe: Troupe, lamps: Lamps, scenery: Scenery) -> Scene {
+  performances = troupe.on_stage().filter_map(animal => {
+    troupe.puppet(animal).recording.map(recording => Performance { animal, recording })
+  })
+
+  Scene { arrangement: Arrangement { places: places_of(troupe), lamps, scenery }, performances }
+}
+
+// Its puppets, at their first positions.
+pub fn Scene.troupe(self) -> Troupe { gather_troupe(@arrangement.places, @performances) }
+
+// How many ticks a scene with these puppets lasts, without its title and its fades.
+pub fn running_time(troupe: Troupe) -> Int {
+  if troupe.length() > 0 { troupe.length() } else { unrecorded_ticks }
+}
+
+// What the playbill shows of a scene, which is far smaller than its recordings.
+pub data Glimpse { opening: Arrangement, ticks: Int }
+
+pub fn Scene.glimpse(self) -> Glimpse {
+  troupe = @troupe()
+  places = troupe.on_stage().map(animal => Place { animal, rods: troupe.puppet(animal).rods })
+  Glimpse { opening: Arrangement { ..@arrangement, places }, ticks: running_time(troupe) }
+}

@@ -1,0 +1,30 @@
+import ./animal { Animal }
+import ./recording { Recording }
+import ./rods { Rods }
+
+test "a scene has its cast's recordings and where the others are led, and nothing of the basket" {
+  var troupe = Troupe(_ => Rods {})
+  for animal in [Animal.fox, :hare, :monkey] { troupe.set_on_stage(animal, true) }
+  troupe.set_recording(:fox, Recording([Rods { x: 1 }, Rods { x: 2 }]))
+  troupe.set_recording(:monkey, Recording([Rods { x: 3 }]))
+  troupe.set_recording(:dragon, Recording(List.filled(9, Rods {})))
+  troupe.steer(:hare, Rods { depth: 800 })
+  scene = Scene(troupe, Lamps {}, :sea)
+  expect scene.performances.map(kept => kept.animal) == [:fox, :monkey]
+
+  places: List<Place> = [
+    Place { animal: :fox, rods: Rods { x: 1 } },
+    Place { animal: :hare, rods: Rods { depth: 800 } },
+    Place { animal: :monkey, rods: Rods { x: 3 } },
+  ]
+
+  expect scene.glimpse() == Glimpse { opening: Arrangement { places, scenery: :sea }, ticks: 2 }
+}
+
+test "a scene with no recordings lasts five seconds" {
+  expect Scene { arrangement: Arrangement {}, performances: [] }.glimpse().ticks == 300
+}
+
+test "a saved scene reads back exactly" (scene: Scene) {
+  expect json.decode<Scene>(json.encode(scene)) == scene
+}
