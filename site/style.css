@@ -21,7 +21,8 @@ main {
     "marquee marquee"
     "house backstage"
     "basket backstage" 1fr
-    "basket puppet" / minmax(0, 1fr) 20.5rem;
+    "basket puppet"
+    "playbill playbill" / minmax(0, 1fr) 20.5rem;
   gap: 0.6rem 1rem;
   max-width: max(64rem, (100dvh - 18.5rem) * 16 / 9 + 25rem);
   margin: auto;
@@ -30,7 +31,7 @@ main {
 
 @media (width < 56rem) {
   main {
-    grid-template: "marquee" "house" "puppet" "basket" "backstage" / minmax(0, 1fr);
+    grid-template: "marquee" "house" "puppet" "basket" "playbill" "backstage" / minmax(0, 1fr);
     padding: 0.6rem;
   }
 }

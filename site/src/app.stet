@@ -3,8 +3,11 @@ import widgets/tooltips
 import ./commands
 import ./hands
 import ./motion/theater { Theater }
+import ./playbill
 import ./recorder
+import ./rules/scene { Scene }
 import ./rules/troupe { Troupe }
+import ./scene_dock
 import ./stage
 import ./trunk
 import ./views/backstage { Backstage }
@@ -12,19 +15,39 @@ import ./views/basket { Basket }
 import ./views/marquee { Marquee }
 import ./views/prompter { Prompter }
 import ./views/puppet_panel { PuppetPanel }
+import ./views/scene_cards { Playbill }
 import ./views/screen { Screen }
 
 // Only finishing a recording, Erase and Undo can change one, apart from loading the whole show. No
 // claim can keep `unpack_theater` to the page's start.
 claim never uses Troupe.finish_recording except [recorder.finish]
-claim never uses Troupe.set_recording except [stage.load_recording, stage.unpack_theater]
+
+claim never uses Troupe.set_recording except [
+  stage.load_recording,
+  stage.unpack_theater,
+  Scene.troupe,
+]
+
 claim never uses stage.load_recording except [recorder.erase, recorder.offer_undo]
-claim never uses Troupe.new except [stage.unpack_theater]
+claim never uses Troupe.new except [stage.unpack_theater, Scene.troupe]
+
+// A scene's own troupe never takes the stage's place.
+claim never uses Scene.troupe except [Scene.glimpse, scene_cards.paint_opening]
 
 // The same goes for the saved ones. It's only tested that `save_arrangement` leaves them alone.
 claim never uses trunk.save_take except [recorder.finish]
 claim never uses trunk.swap_recording except [recorder.erase, recorder.offer_undo]
-claim never uses Storage.set except [trunk.save_take, trunk.swap_recording, trunk.save_arrangement]
+
+claim never uses Storage.set except [
+  trunk.save_take,
+  trunk.swap_recording,
+  trunk.save_arrangement,
+  Storage.set_file,
+]
+
+// Only these can save a scene. The playbill is kept in files, by a task of `storage.records` that
+// no claim can name, so it isn't checked that nothing else writes those.
+claim never uses scene_dock.save_scene except [playbill.keep]
 
 // Only the controls that say so can start, cancel, finish or erase. Only the last two offer Undo.
 claim never uses Troupe.start_recording except [recorder.start_or_finish]
@@ -62,6 +85,7 @@ view Page() {
       <Basket/>
       <PuppetPanel/>
       <Backstage/>
+      <Playbill/>
     }
     <toasts.ToastList/>
     <tooltips.Tooltips/>

@@ -1,15 +1,20 @@
 // Helpers for the page tests. Places on the screen are in millimeters from its middle.
 import json
-import test_tabs { BrowserTab, TestColor, css, open_blank_tab, open_tab, wait }
+import test_tabs { BrowserTab, TestColor, becomes_true, css, open_blank_tab, open_tab, wait }
 import ./rules/keepsake { Arrangement, Performance }
 
 pub fn screen() -> Text { css("#screen") }
 
 // Hare's shoulder is at (330, 20) and its hand at (200, 30), facing left, almost against the cloth.
 pub fn open_theater() -> BrowserTab {
+  tab = open_first_visit()
+  tab.type("Scenery", "Bare cloth")
+  tab
+}
+
+pub fn open_first_visit() -> BrowserTab {
   tab = open_tab("/")
   tab.set_frame_rate(5)
-  tab.type("Scenery", "Bare cloth")
   tab
 }
 
@@ -70,4 +75,34 @@ pub fn expect_all_in_sight(tab: BrowserTab, width: Int, height: Int) {
   })
 
   expect cut_off == []
+}
+
+// Keeps the stage as the last scene.
+pub fn keep_scene(tab: BrowserTab, title: Str = "") {
+  tab.click("Keep scene")
+  tab.click("Dismiss")
+  if not title.is_empty() { tab.type("Title of scene {tab.count(css(".scene"))}", title) }
+}
+
+// Each scene's name and length, as in "Scene 2, 5.0 s".
+pub fn playbill_in(tab: BrowserTab) -> List<Text> {
+  expect becomes_true(5s, () => tab.is_enabled("Keep scene") or tab.is_visible("Finish"))
+  lengths = tab.texts(css(".scene .length"))
+  List.filled_by(lengths.size, place => {
+    field = "Title of scene {place + 1}"
+    typed = tab.value(field)
+    name = if typed.is_empty() { tab.attribute(field, "placeholder") else "" } else { typed }
+    "{name}, {lengths[place]}"
+  })
+}
+
+// The two scenes of the ticket's first case.
+pub fn open_two_scenes() -> BrowserTab {
+  tab = open_first_visit()
+  keep_scene(tab, title: "The dragon comes")
+  tab.click("Put Dragon away")
+  tab.type("Scenery", "Palace")
+  tab.type("Distance from the screen", "800")
+  keep_scene(tab)
+  tab
 }

@@ -9,6 +9,7 @@ import ./rules/keepsake { Arrangement, gather_troupe, places_of, recording_of }
 import ./rules/lamps { Lamp, LampName }
 import ./rules/recording { ticks_per_second }
 import ./rules/rods { Rods }
+import ./rules/scene { Scene }
 import ./rules/vector { Vector }
 import ./trunk
 
@@ -48,6 +49,8 @@ task save_each_change {
 
   trunk.save_arrangement(@arrangement)
 }
+
+pub fn as_scene() -> Scene { Scene(@theater.troupe, @theater.lamps, @backdrop) }
 
 // Brings the puppet on, if it's in the basket.
 pub fn choose(animal: Animal) {

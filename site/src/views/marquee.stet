@@ -1,8 +1,10 @@
 import icons { Icon }
 import ../leather/scenery { Scenery }
 import ../orchestra
+import ../playbill
 import ../stage
 import ./help { Help }
+import ./single_press { SinglePress }
 
 pub view Marquee(edit are_lights_down: Bool) {
   var shows_help = false
@@ -10,6 +12,11 @@ pub view Marquee(edit are_lights_down: Bool) {
   <header class="marquee" class.beside={@are_lights_down}>
     <h1>"Behind the Cotton Screen"</h1>
     <div class="row">
+      if not @are_lights_down {
+        <SinglePress disabled={not playbill.is_stage_free} on.press={playbill.keep()}>
+          <Icon name={icons.bookmark_plus}/>"Keep scene"
+        </SinglePress>
+      }
       <select aria-label="Scenery" value={stage.backdrop} on.change={stage.set_backdrop(value)}>
         for choice in Scenery.all { <option value={choice.name}>{choice.title}</option> }
       </select>

@@ -7,6 +7,7 @@ import ../rules/recording { max_ticks, ticks_per_second }
 import ../rules/vector { Vector }
 import ../stage
 import ./puppet_panel { DimControls }
+import ./single_press { SinglePress }
 
 var has_mouse = not Window.matches_media("(pointer: coarse)")
 
@@ -49,18 +50,17 @@ fn is_in_sight(animal: Animal) -> Bool {
 pub view Prompter(are_lights_down: Bool) {
   <div class="prompter">
     // A double click or a held Enter would finish a take, and then start recording over it.
-    <button
+    <SinglePress
       class="primary"
       disabled={stage.chosen is none}
-      on.click={if event.click_count <= 1 { recorder.start_or_finish() }}
-      on.keydown.enter={if event.repeat { event.prevent_default() }}
+      on.press={recorder.start_or_finish()}
     >
       if recorder.performer is none {
         <Icon name={icons.circle_dot}/>"Record {stage.chosen?.title else ""}"
       } else {
         <Icon name={icons.square}/>"Finish"
       }
-    </button>
+    </SinglePress>
     if recorder.performer is none {
       <Playback/>
     } else {
@@ -99,4 +99,4 @@ pub view Timer() {
   }
 }
 
-fn seconds(ticks: Int) -> Text { (F64(ticks) / F64(ticks_per_second)).to_fixed(1) }
+pub fn seconds(ticks: Int) -> Text { (F64(ticks) / F64(ticks_per_second)).to_fixed(1) }

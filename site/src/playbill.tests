@@ -1,0 +1,97 @@
+import test_tabs { BrowserTab, css, role, wait }
+import ./audience { keep_scene, open_first_visit, open_theater, open_two_scenes, playbill_in }
+
+with test_tabs
+
+test "kept scenes are listed with their titles and lengths, after a reload too" {
+  set_time_limit(120s)
+  tab = open_two_scenes()
+  for _ in 0..2 {
+    expect playbill_in(tab) == ["The dragon comes, 9.9 s", "Scene 2, 5.0 s"]
+    tab.reload()
+  }
+}
+
+// The red of a scene's picture, at a place on its screen.
+fn red_in_picture(tab: BrowserTab, name: Str, x: Int, y: Int) -> Int {
+  picture = role(:img, "The opening of {name}")
+  zoom = tab.bounding_box(picture).width / 1600.0
+  tab.color_at(picture, F64(x + 800) * zoom, F64(y + 450) * zoom).r
+}
+
+test "a scene's picture shows its opening, whenever it was kept" {
+  set_time_limit(120s)
+  tab = open_theater()
+  wait(5s)
+  keep_scene(tab)
+  tab.click("Put Dragon away")
+  keep_scene(tab)
+
+  // Dragon's neck is here only at the start of its dance.
+  expect red_in_picture(tab, "Scene 1", -290, -115) < 90
+  expect red_in_picture(tab, "Scene 2", -290, -115) > 150
+}
+
+test "a title stops at 40 characters, and typing one works no puppet" {
+  set_time_limit(120s)
+  tab = open_theater()
+  keep_scene(tab, title: "part".repeat(11))
+  expect playbill_in(tab) == ["{"part".repeat(10)}, 9.9 s"]
+  expect tab.is_visible("Record Hare") and tab.is_visible("Pause") and tab.value("Turn") == "0"
+  tab.type("Title of scene 1", "")
+  expect playbill_in(tab) == ["Scene 1, 9.9 s"]
+}
+
+test "a double click keeps one scene, and none is kept during a take" {
+  tab = open_theater()
+  expect playbill_in(tab) == []
+  tab.double_click("Keep scene")
+  expect playbill_in(tab) == ["Scene 1, 9.9 s"]
+  tab.click("Record Hare")
+  expect tab.is_disabled("Keep scene")
+}
+
+test "scenes that are kept in two tabs are all there, in the order that they were kept" {
+  set_time_limit(120s)
+  (first, second) = (open_first_visit(), open_first_visit())
+  keep_scene(first)
+  second.type("Scenery", "Palace")
+  keep_scene(second)
+  for tab in [first, second] {
+    tab.reload()
+    expect playbill_in(tab) == ["Scene 1, 9.9 s", "Scene 2, 9.9 s"]
+
+    // The wood has open sky here, and the palace has its arch.
+    expect red_in_picture(tab, "Scene 1", 200, -420) > 150
+    expect red_in_picture(tab, "Scene 2", 200, -420) < 90
+  }
+}
+
+test "the page says if the playbill couldn't be saved, and saves it with the next change" {
+  set_time_limit(120s)
+  tab = open_theater()
+  tab.set_storage_full(true)
+  tab.click("Keep scene")
+  expect tab.has_text(css(".playbill"), "The playbill couldn’t be saved")
+  tab.set_storage_full(false)
+  tab.click("Keep scene")
+  expect not tab.has_text(css(".playbill"), "The playbill couldn’t be saved")
+  tab.reload()
+  expect playbill_in(tab) == ["Scene 1, 9.9 s", "Scene 2, 9.9 s"]
+}
+
+test "a damaged scene costs only itself, and a damaged label only its title and place" {
+  set_time_limit(120s)
+  tab = open_theater()
+  keep_scene(tab, title: "Sound")
+  bare = `{"arrangement":{"places":[]},"performances":[]}`
+  tab.store_file("scenes/cut", bare.first_bytes(20))
+  tab.store_file("scenes/wolf", bare.replace("[]}", `[{"animal":"wolf"}]}`))
+  tab.store_file("scenes/whole", bare)
+  tab.store_file("labels/whole", `{"title":7}`)
+  tab.reload()
+  expect playbill_in(tab) == ["Scene 1, 5.0 s", "Sound, 9.9 s"]
+  expect tab.is_visible("2 scenes couldn’t be read.")
+  keep_scene(tab)
+  expect playbill_in(tab) == ["Scene 1, 5.0 s", "Sound, 9.9 s", "Scene 3, 9.9 s"]
+}

@@ -1,0 +1,48 @@
+.playbill { grid-area: playbill; outline: none; }
+.playbill p { margin: 0; }
+
+.scenes {
+  display: grid;
+  grid-template-columns: repeat(auto-fill, minmax(min(16rem, 100%), 1fr));
+  gap: 0.75rem;
+  margin: 0 0 0.25rem;
+  padding: 0;
+  list-style: none;
+}
+
+.scene {
+  display: grid;
+  grid-template-columns: minmax(0, 1fr);
+  gap: 0.35rem;
+  width: 100%;
+}
+
+.picture { position: relative; }
+
+canvas {
+  display: block;
+  width: 100%;
+  height: auto;
+  border: 1.5px solid #b07c35;
+  border-radius: 6px;
+}
+
+.length {
+  position: absolute;
+  right: 0.4rem;
+  bottom: 0.4rem;
+  padding: 0.1rem 0.55rem;
+  border-radius: 1rem;
+  background: #1d1012dd;
+  color: #ffe9c4;
+  font-size: 0.8rem;
+}
+
+/* A blank title's stand-in is the scene's name, so it reads like any other. */
+input, input::placeholder {
+  color: #ffe9c4;
+  font: 1.05rem var(--font-heading);
+  text-overflow: ellipsis;
+}
+
+input:focus::placeholder { opacity: 0.45; }
