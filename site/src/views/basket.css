@@ -45,7 +45,7 @@ canvas {
 .tile:hover canvas { rotate: -4deg; }
 
 strong { font-family: var(--font-heading); font-size: 1rem; }
-small { color: var(--muted-foreground); }
+small { color: var(--muted-foreground); text-align: center; }
 
 .put-away {
   position: absolute;

@@ -49,7 +49,7 @@ view Tile(animal: Animal) {
 
 table whereabouts(is_on_stage: Bool, is_recorded: Bool) -> Str {
   false | false => "in the basket"
-  false | true  => "in the basket, recorded"
+  false | true  => "in basket, recorded"
   true  | false => "on stage"
   true  | true  => "recorded"
 }

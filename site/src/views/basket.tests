@@ -28,5 +28,5 @@ test "a puppet in the basket shows whether it has a recording" {
   tab = open_theater()
   for button in ["Put Hare away", "Put Dragon away"] { tab.click(button) }
   expect tab.texts("Hare") == ["Hare in the basket"]
-  expect tab.texts("Dragon") == ["Dragon in the basket, recorded"]
+  expect tab.texts("Dragon") == ["Dragon in basket, recorded"]
 }
