@@ -2,12 +2,20 @@
 import page
 import widgets/toasts
 import ./recorder
-import ./rules/running_order { Label, fit_title, max_scenes, rank_at_end }
+import ./rules/running_order { Label, fit_title, max_scenes, moved, rank_at_end }
 import ./scene_dock { save_label, save_scene }
 import ./stage
 
 // During a take, scenes can't be kept, replaced, put on stage or played.
 pub live is_stage_free = not scene_dock.is_loading and recorder.performer is none
+
+// It's none if the scene has gone, which another tab may have done.
+pub fn place_of(id: Str) -> Size? { scene_dock.entries.find_where(entry => entry.id == id) }
+
+pub fn name_of(id: Str) -> Text {
+  place = place_of(id) else return "The scene"
+  scene_dock.entries[place].label.name(place)
+}
 
 pub fn keep() {
   if not @is_stage_free { return }
@@ -24,6 +32,15 @@ pub fn keep() {
 }
 
 pub fn retitle(id: Str, typed: Str) {
-  entry = scene_dock.entries.first_where(entry => entry.id == id) else return
-  save_label(id, Label { ..entry.label, title: fit_title(typed) })
+  place = place_of(id) else return
+  save_label(id, Label { ..scene_dock.entries[place].label, title: fit_title(typed) })
+}
+
+pub fn move(id: Str, to: Int) {
+  before = copy scene_dock.entries
+  from = place_of(id) else return
+  if not 0 <= to < before.size { return }
+  for entry in moved(before, from, to) {
+    if not before.has(entry) { save_label(entry.id, entry.label) }
+  }
 }

@@ -24,6 +24,25 @@ pub fn rank_at_end(entries: [Entry], now_ms: Int) -> Int {
   rank
 }
 
+// The order once the scene at `from` has gone to `to`. Each place keeps its rank, unless that was a
+// tie, so a scene that was removed can still go back between the same two places.
+pub fn moved(entries: [Entry], from: Size, to: Size) -> List<Entry> {
+  require from < entries.size, to < entries.size
+
+  var order = entries.map(entry => entry)
+  order.insert(to, order.remove(from))
+  for place in 0..order.size {
+    rank = entries[place].label.rank
+    order[place].label.rank = if place == 0 {
+      rank
+    } else {
+      max(rank, order[place - 1].label.rank + 1)
+    }
+  }
+
+  order
+}
+
 // An emoji or an accented letter is one character, however it's spelled.
 pub fn fit_title(typed: Str) -> Text { unicode.first_graphemes(typed, max_title_length) }
 

@@ -10,6 +10,18 @@
   list-style: none;
 }
 
+.scenes > :global(li) { position: relative; padding: 0.4rem; background: var(--night); }
+
+/* The handle lies on the picture's corner. */
+.scenes > :global(li) > :global(button) {
+  position: absolute;
+  top: 0.7rem;
+  left: 0.7rem;
+  z-index: 1;
+  background: #1d1012dd;
+  color: #ffe9c4;
+}
+
 .scene {
   display: grid;
   grid-template-columns: minmax(0, 1fr);
@@ -46,3 +58,6 @@ input, input::placeholder {
 }
 
 input:focus::placeholder { opacity: 0.45; }
+
+.line { display: flex; align-items: center; gap: 0.25rem; }
+.line input { flex: 1; min-width: 0; }

@@ -1,4 +1,6 @@
 import browser
+import extra/sortable { Sortable }
+import icons { Icon }
 import json
 import ../motion/theater { Theater }
 import ../paint/pens { spare_pen }
@@ -19,9 +21,18 @@ pub view Playbill() {
     </header>
     <Troubles/>
     if not scene_dock.entries.is_empty() {
-      <ul class="scenes">
-        for entry in scene_dock.entries { <li><Card entry={entry}/></li> }
-      </ul>
+      <Sortable
+        class="scenes"
+        items={scene_dock.entries}
+        id={entry => entry.id}
+        name={entry => playbill.name_of(entry.id)}
+        label="Scenes"
+        flow={:across}
+        by_handle_only
+        on.move={playbill.move(value.id, value.to.index)}
+      >
+        view row(entry) { <Card entry={entry}/> }
+      </Sortable>
     } else if not scene_dock.is_loading {
       <p class="muted">"There are no scenes yet. Set the stage, and press Keep scene."</p>
     }
@@ -44,19 +55,28 @@ view Troubles() {
 
 view Card(entry: Entry) {
   glimpse = scene_dock.glimpses.get(entry.id) else return
-  place = scene_dock.entries.find_where(other => other.id == entry.id) else return
+  place = playbill.place_of(entry.id) else return
+  name = entry.label.name(place)
 
   <div class="scene">
     <div class="picture">
-      <Picture opening={glimpse.opening} name={entry.label.name(place)}/>
+      <Picture opening={glimpse.opening} name={name}/>
       <span class="length">"{seconds(glimpse.ticks)} s"</span>
     </div>
-    <input
-      aria-label="Title of scene {place + 1}"
-      placeholder={Label {}.name(place)}
-      value={entry.label.title}
-      on.input={playbill.retitle(entry.id, value)}
-    />
+    <div class="line">
+      <input
+        aria-label="Title of scene {place + 1}"
+        placeholder={Label {}.name(place)}
+        value={entry.label.title}
+        on.input={playbill.retitle(entry.id, value)}
+      />
+      <button class="ghost icon small" aria-label="Move {name} earlier" data-tip="Earlier" disabled={place == 0} on.click={playbill.move(entry.id, place - 1)}>
+        <Icon name={icons.chevron_left}/>
+      </button>
+      <button class="ghost icon small" aria-label="Move {name} later" data-tip="Later" disabled={place + 1 == scene_dock.entries.size} on.click={playbill.move(entry.id, place + 1)}>
+        <Icon name={icons.chevron_right}/>
+      </button>
+    </div>
   </div>
 }
 
