@@ -47,7 +47,9 @@ claim never uses Storage.set except [
 
 // Only these can save a scene. The playbill is kept in files, by a task of `storage.records` that
 // no claim can name, so it isn't checked that nothing else writes those.
-claim never uses scene_dock.save_scene except [playbill.keep]
+claim never uses scene_dock.save_scene except [playbill.keep, playbill.remove, playbill.replace_by_stage]
+claim never uses playbill.remove except [scene_cards.Card]
+claim never uses playbill.replace_by_stage except [scene_cards.Card]
 
 // Only the controls that say so can start, cancel, finish or erase. Only the last two offer Undo.
 claim never uses Troupe.start_recording except [recorder.start_or_finish]

@@ -1,7 +1,11 @@
 // Helpers for the page tests. Places on the screen are in millimeters from its middle.
 import json
 import test_tabs { BrowserTab, TestColor, becomes_true, css, open_blank_tab, open_tab, wait }
-import ./rules/keepsake { Arrangement, Performance }
+import ./rules/keepsake { Arrangement, Performance, Place }
+import ./rules/recording { Recording }
+import ./rules/rods { Rods }
+import ./rules/running_order { Label }
+import ./rules/scene { Scene }
 
 pub fn screen() -> Text { css("#screen") }
 
@@ -105,4 +109,35 @@ pub fn open_two_scenes() -> BrowserTab {
   tab.type("Distance from the screen", "800")
   keep_scene(tab)
   tab
+}
+
+// Presses the Undo that goes with a notice.
+pub fn undo(tab: BrowserTab, notice: Str) {
+  place = tab.texts(css(".toast")).find_where(text => text.starts_with(notice)) else panic("there's no such notice")
+  tab.press_in(css(".toast:nth-child({place + 1}) button", text: "Undo"), "enter")
+}
+
+// Opens a playbill that was saved on an earlier evening. Its scenes' ids are their places.
+pub fn open_playbill(scenes: [Scene]) -> BrowserTab {
+  tab = open_first_visit()
+  for place, scene in scenes {
+    tab.store_file("scenes/{place}", json.encode(scene))
+    tab.store_file("labels/{place}", json.encode(Label { rank: place }))
+  }
+
+  tab.reload()
+  tab
+}
+
+pub fn saved_scene(tab: BrowserTab, place: Int) -> Scene? {
+  tab.stored_file("scenes/{place}").map(file => json.decode<Scene>(file.text()))
+}
+
+// Fox alone, with a recording that lasts this many tenths of a second.
+pub fn fox_scene(tenths: Int) -> Scene {
+  frames = List.filled_by(6 * tenths, tick => Rods { x: tick })
+  Scene {
+    arrangement: Arrangement { places: [Place { animal: :fox }], scenery: :bare },
+    performances: [Performance { animal: :fox, recording: Recording(frames) }],
+  }
 }

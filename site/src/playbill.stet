@@ -1,13 +1,15 @@
 // Keeping scenes, and changing the playbill.
 import page
 import widgets/toasts
-import ./recorder
+import ./recorder { undo_time }
 import ./rules/running_order { Label, fit_title, max_scenes, moved, rank_at_end }
-import ./scene_dock { save_label, save_scene }
+import ./scene_dock { save_label, save_scene, scene_of }
 import ./stage
 
 // During a take, scenes can't be kept, replaced, put on stage or played.
 pub live is_stage_free = not scene_dock.is_loading and recorder.performer is none
+
+live is_full = scene_dock.entries.size >= max_scenes
 
 // It's none if the scene has gone, which another tab may have done.
 pub fn place_of(id: Str) -> Size? { scene_dock.entries.find_where(entry => entry.id == id) }
@@ -20,7 +22,7 @@ pub fn name_of(id: Str) -> Text {
 pub fn keep() {
   if not @is_stage_free { return }
   place = scene_dock.entries.size
-  if place >= max_scenes {
+  if @is_full {
     toasts.show("The playbill holds twelve scenes. Remove or replace one first.", kind: :warning)
     return
   }
@@ -43,4 +45,48 @@ pub fn move(id: Str, to: Int) {
   for entry in moved(before, from, to) {
     if not before.has(entry) { save_label(entry.id, entry.label) }
   }
+}
+
+pub action remove(id: Text) {
+  overlap if running
+
+  removed = scene_of(id) else return
+  label = copy scene_dock.entries[place_of(id) else return].label
+  name = name_of(id)
+  save_scene(id, none)
+  save_label(id, none)
+  if not await asks_to_undo("“{name}” was removed.") { return }
+  while @is_full {
+    if not await asks_to_undo(
+      "The playbill holds twelve scenes. Remove one to get “{name}” back."
+    ) {
+      return
+    }
+  }
+
+  if scene_of(id) is none {
+    save_label(id, label)
+    save_scene(id, removed)
+  }
+}
+
+pub action replace_by_stage(id: Text) {
+  overlap if running
+
+  if not @is_stage_free { return }
+  earlier = scene_of(id) else return
+  (later, name) = (stage.as_scene(), name_of(id))
+  save_scene(id, copy later)
+  if not await asks_to_undo("“{name}” was replaced by the stage.") { return }
+
+  // Undo mustn't lose what has been kept since, in this tab or another.
+  if scene_of(id) == later {
+    save_scene(id, earlier)
+  } else {
+    toasts.show("“{name}” has been replaced or removed since, so that can’t be undone.")
+  }
+}
+
+fn asks_to_undo(notice: Str) -> Bool {
+  await toasts.show_with_button(notice, "Undo", duration: undo_time)
 }

@@ -1,5 +1,9 @@
+import json
 import test_tabs { BrowserTab, css, role, wait }
-import ./audience { keep_scene, open_first_visit, open_theater, open_two_scenes, playbill_in }
+import ./audience {
+  fox_scene, keep_scene, open_first_visit, open_playbill, open_theater, open_two_scenes,
+  playbill_in, saved_scene, undo,
+}
 
 with test_tabs
 
@@ -121,4 +125,91 @@ test "a scene can be moved by its handle, with the mouse, a finger or keys that 
   for key in ["space", "right", "right", "space"] { tab.press(key) }
   expect playbill_in(tab) == ["B, 9.9 s", "A, 9.9 s", "C, 9.9 s"]
   expect tab.stored(:local, "arrangement") == stage_before
+}
+
+test "removing and replacing can be undone, and leave the scene's title and place" {
+  set_time_limit(120s)
+  tab = open_first_visit()
+  for title in ["A", "B", "C"] { keep_scene(tab, title: title) }
+  tab.click("Remove B")
+  expect playbill_in(tab) == ["A, 9.9 s", "C, 9.9 s"]
+  tab.click("Undo")
+  expect playbill_in(tab) == ["A, 9.9 s", "B, 9.9 s", "C, 9.9 s"]
+  for button in ["Put Dragon away", "Replace B by the stage"] { tab.click(button) }
+  expect playbill_in(tab) == ["A, 9.9 s", "B, 5.0 s", "C, 9.9 s"]
+  tab.click("Undo")
+  tab.reload()
+  expect playbill_in(tab) == ["A, 9.9 s", "B, 9.9 s", "C, 9.9 s"]
+}
+
+test "a scene's Undo lasts ten seconds" {
+  set_time_limit(120s)
+  button = each("Remove Scene 1", "Replace Scene 1 by the stage")
+  tab = open_playbill([fox_scene(1)])
+  tab.set_frame_rate(1)
+  tab.click(button)
+  wait(9.9s)
+  tab.click("Undo")
+  expect saved_scene(tab, 0) == fox_scene(1)
+  tab.click(button)
+  tab.hover("Help")
+  wait(10.5s)
+  expect not tab.is_visible("Undo") and saved_scene(tab, 0) != fox_scene(1)
+}
+
+test "removed scenes go back to their places, whatever is kept or undone first" {
+  set_time_limit(120s)
+  tab = open_first_visit()
+  for title in ["A", "B", "C"] { keep_scene(tab, title: title) }
+  for title in ["B", "C"] { tab.press_in("Remove {title}", "enter") }
+  wait(0.2s)
+  tab.click("Keep scene")
+  for title in each(["B", "C"], ["C", "B"]) { undo(tab, "“{title}” was removed.") }
+  expect playbill_in(tab) == ["A, 9.9 s", "B, 9.9 s", "C, 9.9 s", "Scene 4, 9.9 s"]
+}
+
+test "a double click removes one scene, and not the one that takes its place too" {
+  tab = open_playbill([fox_scene(1), fox_scene(2)])
+  tab.double_click("Remove Scene 1")
+  expect playbill_in(tab) == ["Scene 1, 0.2 s"]
+}
+
+test "neither Keep scene nor Undo makes a thirteenth, and Undo is then offered again" {
+  set_time_limit(120s)
+  tab = open_playbill(List.filled_by(12, place => fox_scene(place + 1)))
+  tab.click("Keep scene")
+  expect tab.is_visible("The playbill holds twelve scenes. Remove or replace one first.")
+  expect playbill_in(tab).size == 12
+  for button in ["Remove Scene 1", "Keep scene"] { tab.press_in(button, "enter") }
+  undo(tab, "“Scene 1” was removed.")
+  expect playbill_in(tab).size == 12 and saved_scene(tab, 0) is none
+  tab.press_in("Remove Scene 12", "enter")
+  undo(tab, "The playbill holds twelve scenes. Remove one to get “Scene 1” back.")
+  expect playbill_in(tab).size == 12 and saved_scene(tab, 0) == fox_scene(1)
+}
+
+test "Undo never loses a scene that another tab has kept in that place since" {
+  set_time_limit(120s)
+  tab = open_playbill([fox_scene(1)])
+  tab.click(each("Remove Scene 1", "Replace Scene 1 by the stage"))
+  tab.store_file("scenes/0", json.encode(fox_scene(7)))
+  tab.click("Undo")
+  expect saved_scene(tab, 0) == fox_scene(7) and playbill_in(tab) == ["Scene 1, 0.7 s"]
+}
+
+test "two tabs that take turns at the playbill keep each other's work" {
+  set_time_limit(120s)
+  first = open_playbill([fox_scene(1), fox_scene(2), fox_scene(3)])
+  second = open_first_visit()
+  first.click("Replace Scene 1 by the stage")
+  second.type("Title of scene 1", "A")
+  first.press_in("Remove Scene 2", "enter")
+  second.click("Move A later")
+  second.click("Put Dragon away")
+  second.click("Keep scene")
+  undo(first, "“Scene 2” was removed.")
+  for tab in [first, second] {
+    tab.reload()
+    expect playbill_in(tab) == ["Scene 1, 0.3 s", "Scene 2, 0.2 s", "A, 9.9 s", "Scene 4, 5.0 s"]
+  }
 }

@@ -9,7 +9,7 @@ import ./trunk
 pub live performer = stage.theater.troupe.draft?.animal
 pub live is_counting_in = @performer is not none and stage.theater.troupe.tick < 0
 
-const undo_time = 10s
+pub const undo_time = 10s
 const until_dismissed = 0s
 
 pub fn start_or_finish() {

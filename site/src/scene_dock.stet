@@ -17,6 +17,8 @@ pub live damaged_count = @scenes.unreadable.size
 pub live entries = if @is_loading { [] } else { running_order(@scenes.all.keys(), @labels.all) }
 pub live glimpses = Map.of(@scenes.all.keys(), id => (copy id, @scenes.all[id].glimpse()))
 
+pub fn scene_of(id: Str) -> Scene? { @scenes.all.get(id) }
+
 pub fn save_scene(id: Str, take scene: Scene?) {
   if scene is some(latest) { @scenes.set(id, latest) } else { @scenes.remove(id) }
 }

@@ -61,3 +61,5 @@ input:focus::placeholder { opacity: 0.45; }
 
 .line { display: flex; align-items: center; gap: 0.25rem; }
 .line input { flex: 1; min-width: 0; }
+
+.cues { display: grid; grid-template-columns: 1fr 1fr; gap: 0.25rem; }

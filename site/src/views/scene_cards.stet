@@ -12,6 +12,7 @@ import ../rules/scene { Scene }
 import ../scene_dock
 import ../stage
 import ./prompter { seconds }
+import ./single_press { SinglePress }
 
 pub view Playbill() {
   <section class="panel playbill" aria-label="Playbill" tabindex="-1">
@@ -76,6 +77,14 @@ view Card(entry: Entry) {
       <button class="ghost icon small" aria-label="Move {name} later" data-tip="Later" disabled={place + 1 == scene_dock.entries.size} on.click={playbill.move(entry.id, place + 1)}>
         <Icon name={icons.chevron_right}/>
       </button>
+    </div>
+    <div class="cues">
+      <SinglePress class="small" aria-label="Replace {name} by the stage" disabled={not playbill.is_stage_free} on.press={playbill.replace_by_stage(entry.id)}>
+        <Icon name={icons.replace}/>"Replace"
+      </SinglePress>
+      <SinglePress class="small" aria-label="Remove {name}" on.press={playbill.remove(entry.id)}>
+        <Icon name={icons.trash_2}/>"Remove"
+      </SinglePress>
     </div>
   </div>
 }
