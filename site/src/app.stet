@@ -18,8 +18,8 @@ import ./views/puppet_panel { PuppetPanel }
 import ./views/scene_cards { Playbill }
 import ./views/screen { Screen }
 
-// Only finishing a recording, Erase and Undo can change one, apart from loading the whole show. No
-// claim can keep `unpack_theater` to the page's start.
+// Only finishing a recording, Erase, putting a scene on stage and Undo can change one, apart from
+// loading the whole stage. No claim can keep `unpack_theater` to those and the page's start.
 claim never uses Troupe.finish_recording except [recorder.finish]
 
 claim never uses Troupe.set_recording except [
@@ -29,6 +29,7 @@ claim never uses Troupe.set_recording except [
 ]
 
 claim never uses stage.load_recording except [recorder.erase, recorder.offer_undo]
+claim never uses stage.rearrange except [playbill.put_on_stage]
 claim never uses Troupe.new except [stage.unpack_theater, Scene.troupe]
 
 // A scene's own troupe never takes the stage's place.
@@ -36,10 +37,17 @@ claim never uses Scene.troupe except [Scene.glimpse, scene_cards.paint_opening]
 
 // The same goes for the saved ones. It's only tested that `save_arrangement` leaves them alone.
 claim never uses trunk.save_take except [recorder.finish]
-claim never uses trunk.swap_recording except [recorder.erase, recorder.offer_undo]
+claim never uses trunk.save_cast except [playbill.put_on_stage]
+
+claim never uses trunk.swap_recording except [
+  recorder.erase,
+  recorder.offer_undo,
+  playbill.put_on_stage,
+]
 
 claim never uses Storage.set except [
   trunk.save_take,
+  trunk.save_cast,
   trunk.swap_recording,
   trunk.save_arrangement,
   Storage.set_file,
@@ -47,7 +55,13 @@ claim never uses Storage.set except [
 
 // Only these can save a scene. The playbill is kept in files, by a task of `storage.records` that
 // no claim can name, so it isn't checked that nothing else writes those.
-claim never uses scene_dock.save_scene except [playbill.keep, playbill.remove, playbill.replace_by_stage]
+claim never uses scene_dock.save_scene except [
+  playbill.keep,
+  playbill.remove,
+  playbill.replace_by_stage,
+]
+
+claim never uses playbill.put_on_stage except [scene_cards.Card]
 claim never uses playbill.remove except [scene_cards.Card]
 claim never uses playbill.replace_by_stage except [scene_cards.Card]
 

@@ -113,7 +113,8 @@ pub fn open_two_scenes() -> BrowserTab {
 
 // Presses the Undo that goes with a notice.
 pub fn undo(tab: BrowserTab, notice: Str) {
-  place = tab.texts(css(".toast")).find_where(text => text.starts_with(notice)) else panic("there's no such notice")
+  place = tab.texts(css(".toast")).find_where(text => text.starts_with(notice))
+    else panic("there's no such notice")
   tab.press_in(css(".toast:nth-child({place + 1}) button", text: "Undo"), "enter")
 }
 
@@ -140,4 +141,10 @@ pub fn fox_scene(tenths: Int) -> Scene {
     arrangement: Arrangement { places: [Place { animal: :fox }], scenery: :bare },
     performances: [Performance { animal: :fox, recording: Recording(frames) }],
   }
+}
+
+// The puppets' own recordings.
+pub fn saved_in(tab: BrowserTab) -> List<Performance> {
+  text = tab.stored(:local, "performances") else panic("nothing is saved")
+  json.decode<List<Performance>>(text).sorted_by(kept => Int(kept.animal))
 }

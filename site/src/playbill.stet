@@ -2,9 +2,12 @@
 import page
 import widgets/toasts
 import ./recorder { undo_time }
+import ./rules/animal { Animal }
+import ./rules/keepsake { recording_of }
 import ./rules/running_order { Label, fit_title, max_scenes, moved, rank_at_end }
 import ./scene_dock { save_label, save_scene, scene_of }
 import ./stage
+import ./trunk
 
 // During a take, scenes can't be kept, replaced, put on stage or played.
 pub live is_stage_free = not scene_dock.is_loading and recorder.performer is none
@@ -85,6 +88,26 @@ pub action replace_by_stage(id: Text) {
   } else {
     toasts.show("“{name}” has been replaced or removed since, so that can’t be undone.")
   }
+}
+
+pub action put_on_stage(id: Text) {
+  overlap if running
+
+  if not @is_stage_free { return }
+  scene = scene_of(id) else return
+  earlier_stage = copy stage.arrangement
+  earlier_recordings = trunk.save_cast(scene)
+  stage.rearrange(scene.arrangement)
+  if not await asks_to_undo("“{name_of(id)}” was put on stage.") { return }
+  for animal in Animal.all.filter(animal => scene.casts(animal)) {
+    given = recording_of(scene.performances, animal)
+    earlier = recording_of(earlier_recordings, animal)
+    if given != earlier { _ = recorder.swap(animal, given, earlier) }
+  }
+
+  // The recordings are safe by now, and the rest would spoil a take that's being made.
+  await until recorder.performer is none
+  stage.rearrange(earlier_stage)
 }
 
 fn asks_to_undo(notice: Str) -> Bool {

@@ -2,7 +2,7 @@ import json
 import test_tabs { BrowserTab, css, role, wait }
 import ./audience {
   fox_scene, keep_scene, open_first_visit, open_playbill, open_theater, open_two_scenes,
-  playbill_in, saved_scene, undo,
+  playbill_in, saved_in, saved_scene, undo,
 }
 
 with test_tabs
@@ -212,4 +212,69 @@ test "two tabs that take turns at the playbill keep each other's work" {
     tab.reload()
     expect playbill_in(tab) == ["Scene 1, 0.3 s", "Scene 2, 0.2 s", "A, 9.9 s", "Scene 4, 5.0 s"]
   }
+}
+
+// The take's first frame is the count-in's last tick, so it's one tick longer than `time`.
+fn record(tab: BrowserTab, name: Str, time: Duration) {
+  for button in [name, "Record {name}"] { tab.click(button) }
+  wait(3s + time)
+  tab.click("Finish")
+}
+
+fn saved_lengths(tab: BrowserTab) -> List<Text> {
+  saved_in(tab)
+    .map(kept => "{kept.animal.title} {(F64(kept.recording.frames.size) / 60.0).to_fixed(1)}")
+}
+
+test "a scene that's put on stage gives its cast their recordings, and Undo gives back the rest" {
+  set_time_limit(180s)
+  tab = open_first_visit()
+  keep_scene(tab)
+  wait(0.4s)
+  for (name, time) in [("Hare", 2s), ("Dragon", 3s), ("Fox", 4s)] { record(tab, name, time) }
+  tab.type("Scenery", "Palace")
+  tab.click("Silver lamp")
+  recorded = saved_in(tab)
+
+  tab.press_in("Put Scene 1 on stage", "enter")
+  expect tab.texts(css(".on-stage")) == ["Hare on stage", "Dragon recorded"]
+  expect tab.texts("Fox") == ["Fox in basket, recorded"]
+  expect saved_lengths(tab) == ["Fox 4.0", "Dragon 9.9"]
+    and tab.texts(role(:timer)) == ["0.0 of 9.9 s"]
+  expect tab.value("Scenery") == "forest" and tab.is_checked("Silver lamp")
+
+  undo(tab, "“Scene 1” was put on stage.")
+  for _ in 0..2 {
+    expect tab.texts(css(".on-stage")) == ["Fox recorded", "Hare recorded", "Dragon recorded"]
+    expect saved_lengths(tab) == ["Fox 4.0", "Hare 2.0", "Dragon 3.0"] and saved_in(tab) == recorded
+    expect tab.value("Scenery") == "palace" and not tab.is_checked("Silver lamp")
+    expect playbill_in(tab) == ["Scene 1, 9.9 s"]
+    tab.reload()
+  }
+}
+
+test "a scene stays as it was kept while it's reworked on stage" {
+  set_time_limit(120s)
+  tab = open_playbill([fox_scene(1)])
+  tab.click("Put Scene 1 on stage")
+  tab.reload()
+  expect tab.texts(css(".on-stage")) == ["Fox recorded"]
+  tab.click("Erase Fox’s recording")
+  record(tab, "Fox", 0.4s)
+  expect saved_scene(tab, 0) == fox_scene(1) and playbill_in(tab) == ["Scene 1, 0.1 s"]
+}
+
+test "undoing Put on stage waits for a take, and keeps it" {
+  set_time_limit(120s)
+  tab = open_playbill([fox_scene(1)])
+  wait(0.4s)
+  for button in ["Put Scene 1 on stage", "Record Fox"] { tab.click(button) }
+  expect tab.is_disabled("Put Scene 1 on stage") and tab.is_disabled("Replace Scene 1 by the stage")
+  wait(3.4s)
+  for button in each(["Undo", "Finish"], ["Finish", "Undo"]) {
+    if button == "Undo" { undo(tab, "“Scene 1” was put on stage.") } else { tab.click(button) }
+  }
+
+  expect saved_lengths(tab) == ["Fox 0.4", "Dragon 9.9"]
+  expect tab.texts(css(".on-stage")) == ["Hare on stage", "Dragon recorded"]
 }

@@ -61,7 +61,7 @@ action offer_undo(
 }
 
 // Changes what's saved, unless a newer recording has been made meanwhile, in this tab or another.
-fn swap(animal: Animal, given_up: Recording?, latest: Recording?) -> Bool {
+pub fn swap(animal: Animal, given_up: Recording?, latest: Recording?) -> Bool {
   is_swapped = trunk.swap_recording(animal, given_up, latest)
   if not is_swapped {
     toasts.show("{animal.title} has a newer recording, so that one stays.")

@@ -18,7 +18,10 @@ const longest_frame_ms = 250.0
 
 // In the order of `Animal.all`.
 pub var figures = Animal.all.map(cut_figure)
-pub var theater = unpack_theater()
+
+pub var theater =
+  unpack_theater(trunk.arrangement(), not Window.matches_media("(prefers-reduced-motion: reduce)"))
+
 pub var backdrop = trunk.arrangement().scenery
 
 var last_chosen = Animal.hare
@@ -30,14 +33,20 @@ pub live chosen: Animal? = if @theater.troupe.puppet(@last_chosen).is_on_stage {
   @theater.troupe.on_stage().first()
 }
 
-fn unpack_theater() -> Theater {
-  kept = trunk.arrangement()
+fn unpack_theater(kept: Arrangement, is_playing: Bool) -> Theater {
   var troupe = gather_troupe(kept.places, trunk.performances())
-  troupe.set_playing(not Window.matches_media("(prefers-reduced-motion: reduce)"))
+  troupe.set_playing(is_playing)
   Theater(@figures, troupe, lamps: kept.lamps)
 }
 
-live arrangement = Arrangement {
+// Sets the stage afresh, and gives each puppet whichever recording is saved for it.
+pub fn rearrange(latest: Arrangement) {
+  if @theater.troupe.draft is not none { panic("that would lose a take") }
+  @theater = unpack_theater(latest, @theater.troupe.is_playing)
+  @backdrop = latest.scenery
+}
+
+pub live arrangement = Arrangement {
   places: places_of(@theater.troupe),
   lamps: @theater.lamps,
   scenery: @backdrop,

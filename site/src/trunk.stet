@@ -7,6 +7,7 @@ import ./rules/keepsake {
   read_performances, recording_of,
 }
 import ./rules/recording { Recording }
+import ./rules/scene { Scene }
 
 live arrangement_slot = storage.slot("arrangement", Arrangement {}, from_text: read_arrangement)
 
@@ -27,6 +28,16 @@ pub fn save_take(animal: Animal, latest: Recording?) -> Recording? {
     replaced = recording_of(kept, animal)
     if not keep_recording(edit kept, animal, replaced, latest) { panic("it has two recordings") }
     replaced
+  })
+}
+
+// Gives a scene's cast their recordings from it. Returns what everyone had before, which may have
+// come from another tab.
+pub fn save_cast(scene: Scene) -> List<Performance> {
+  @performance_slot.change(kept => {
+    before = copy kept
+    scene.hand_out(edit kept)
+    before
   })
 }
 

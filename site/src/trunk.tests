@@ -1,6 +1,6 @@
 import json
 import test_tabs { BrowserTab, css, open_blank_tab, role, wait }
-import ./audience { drag_shadow, light_at, open_saved, open_theater }
+import ./audience { drag_shadow, light_at, open_saved, open_theater, saved_in }
 import ./rules/keepsake { Place }
 import ./rules/rods { Rods }
 
@@ -42,11 +42,6 @@ test "a damaged save gives the opening scene" {
   tab.store(:local, "arrangement", `{"places":[{"animal":"fox","rods":{"depth":1050}}]}`)
   tab.visit("/")
   expect tab.texts(css(".on-stage")) == ["Hare on stage", "Dragon recorded"]
-}
-
-fn saved_in(tab: BrowserTab) -> List<Performance> {
-  text = tab.stored(:local, "performances") else panic("nothing is saved")
-  json.decode<List<Performance>>(text).sorted_by(kept => Int(kept.animal))
 }
 
 // Fox's lasts a tenth of a second, Hare's two tenths, and so on.

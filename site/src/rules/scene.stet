@@ -1,6 +1,7 @@
 // A scene is the stage as it was kept, with its own copies of its cast's recordings.
 import json { Json }
 import ../leather/scenery { Scenery }
+import ./animal { Animal }
 import ./keepsake { Arrangement, Performance, Place, gather_troupe, places_of }
 import ./lamps { Lamps }
 import ./recording { ticks_per_second }
@@ -21,6 +22,16 @@ pub fn Scene.new(troupe: Troupe, lamps: Lamps, scenery: Scenery) -> Scene {
 
 // Its puppets, at their first positions.
 pub fn Scene.troupe(self) -> Troupe { gather_troupe(@arrangement.places, @performances) }
+
+pub fn Scene.casts(self, animal: Animal) -> Bool {
+  @arrangement.places.any(place => place.animal == animal)
+}
+
+// Gives its cast just the recordings that they have in it, or none. Everyone else keeps theirs.
+pub fn Scene.hand_out(self, edit saved: List<Performance>) {
+  saved.retain(kept => not @casts(kept.animal))
+  saved.append(@performances.filter(kept => @casts(kept.animal)))
+}
 
 // How many ticks a scene with these puppets lasts, without its title and its fades.
 pub fn running_time(troupe: Troupe) -> Int {

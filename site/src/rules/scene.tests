@@ -1,4 +1,3 @@
-import ./animal { Animal }
 import ./recording { Recording }
 import ./rods { Rods }
 

@@ -1,7 +1,7 @@
 import browser
-import extra/sortable { Sortable }
 import icons { Icon }
 import json
+import extra/sortable { Sortable }
 import ../motion/theater { Theater }
 import ../paint/pens { spare_pen }
 import ../paint/screen { ScreenPainter }
@@ -71,15 +71,43 @@ view Card(entry: Entry) {
         value={entry.label.title}
         on.input={playbill.retitle(entry.id, value)}
       />
-      <button class="ghost icon small" aria-label="Move {name} earlier" data-tip="Earlier" disabled={place == 0} on.click={playbill.move(entry.id, place - 1)}>
+      <button
+        class="ghost icon small"
+        aria-label="Move {name} earlier"
+        data-tip="Earlier"
+        disabled={place == 0}
+        on.click={playbill.move(entry.id, place - 1)}
+      >
         <Icon name={icons.chevron_left}/>
       </button>
-      <button class="ghost icon small" aria-label="Move {name} later" data-tip="Later" disabled={place + 1 == scene_dock.entries.size} on.click={playbill.move(entry.id, place + 1)}>
+      <button
+        class="ghost icon small"
+        aria-label="Move {name} later"
+        data-tip="Later"
+        disabled={place + 1 == scene_dock.entries.size}
+        on.click={playbill.move(entry.id, place + 1)}
+      >
         <Icon name={icons.chevron_right}/>
       </button>
     </div>
     <div class="cues">
-      <SinglePress class="small" aria-label="Replace {name} by the stage" disabled={not playbill.is_stage_free} on.press={playbill.replace_by_stage(entry.id)}>
+      <SinglePress
+        class="small"
+        aria-label="Put {name} on stage"
+        disabled={not playbill.is_stage_free}
+        on.press={
+          playbill.put_on_stage(entry.id)
+          Window.scroll_into_view("screen")
+        }
+      >
+        <Icon name={icons.theater}/>"Put on stage"
+      </SinglePress>
+      <SinglePress
+        class="small"
+        aria-label="Replace {name} by the stage"
+        disabled={not playbill.is_stage_free}
+        on.press={playbill.replace_by_stage(entry.id)}
+      >
         <Icon name={icons.replace}/>"Replace"
       </SinglePress>
       <SinglePress class="small" aria-label="Remove {name}" on.press={playbill.remove(entry.id)}>
