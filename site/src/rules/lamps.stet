@@ -31,6 +31,10 @@ pub fn Lamps.named(self, name: LampName) -> edit Lamp {
   }
 }
 
+pub fn Lamps.put_out(self) -> Lamps {
+  Lamps { brass: Lamp { ..@brass, is_lit: false }, silver: Lamp { ..@silver, is_lit: false } }
+}
+
 // A lamp goes as near to this place as its shelf allows.
 pub fn Lamp.moved_to(self, x: Int, depth: Int) -> Lamp {
   flame = Flame {

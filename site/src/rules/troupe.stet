@@ -6,7 +6,7 @@ import ./rods { Rods }
 const count_in_ticks = 3 * ticks_per_second
 
 // Between two plays, there's time for the performers to glide back to their first positions.
-const interval_ticks = 45
+pub const interval_ticks = 45
 
 // `aim` is where a person wants the rods to be. They follow it unless a recording has them.
 pub data Puppet { is_on_stage: Bool, rods: Rods, aim: Rods, recording: Recording? = none }

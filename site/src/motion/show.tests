@@ -1,0 +1,125 @@
+import ../animals/basket { cut_figure }
+import ../rules/keepsake { Arrangement, Performance, Place, opening_performances }
+import ../rules/opening { dragon_dance, entrance }
+import ../rules/recording { Recording }
+import ./pose { expect_held_by }
+
+const figures = Animal.all.map(cut_figure)
+
+// A scene in which Hare is free, and Fox and Monkey each have so many frames, or no recording.
+type FrameCount = Int where 0 <= it <= 4
+data Sketch { fox: FrameCount, monkey: FrameCount }
+type Sketches = List<Sketch> where 1 <= it.size <= 3
+
+fn act_of(sketch: Sketch, number: Int) -> Act {
+  places = [Animal.fox, :hare, :monkey].map(animal => Place { animal, rods: Rods { y: number } })
+  var performances = List<Performance>()
+  for (animal, count) in [(Animal.fox, sketch.fox), (Animal.monkey, sketch.monkey)] {
+    if count == 0 { continue }
+    frames = List.filled_by(count, frame => Rods { x: 100 * frame + 100, y: number })
+    performances.push(Performance { animal, recording: Recording(frames) })
+  }
+
+  Act { name: "Act {number}", scene: Scene { arrangement: Arrangement { places }, performances } }
+}
+
+// What the audience has at one tick. `light` is in sixtieths.
+data Still { caption: Text? = none, light: Int = 0, fox: Rods? = none, monkey: Rods? = none }
+
+fn still_of(show: Show) -> Still {
+  shadows = show.theater.shadows()
+  Still {
+    caption: show.caption(),
+    light: (show.brightness() * 60.0).round().to_int_clamped(),
+    fox: shadows.first_where(shadow => shadow.animal == :fox)?.rods,
+    monkey: shadows.first_where(shadow => shadow.animal == :monkey)?.rods,
+  }
+}
+
+fn lit_still(sketch: Sketch, number: Int, frame: Int, light: Int) -> Still {
+  Still {
+    light,
+    fox: Rods { x: 100 * min(frame + 1, sketch.fox), y: number },
+    monkey: Rods { x: 100 * min(frame + 1, sketch.monkey), y: number },
+  }
+}
+
+// A slow model, which writes out every tick of a show from the ticket's words.
+fn storyboard(sketches: [Sketch], first: Int) -> List<Still> {
+  var stills = List<Still>()
+  for number in first..sketches.size {
+    sketch = sketches[number]
+    length = if sketch == Sketch { fox: 0, monkey: 0 } {
+      300
+    } else {
+      max(sketch.fox, sketch.monkey)
+    }
+
+    for _ in 0..120 { stills.push(Still { caption: "Act {number}" }) }
+    for light in 0..60 { stills.push(lit_still(sketch, number, 0, light)) }
+    for frame in 0..length { stills.push(lit_still(sketch, number, frame, 60)) }
+    for light in reverse 1..=60 { stills.push(lit_still(sketch, number, length, light)) }
+  }
+
+  stills + List.filled(100, Still { caption: "The End" })
+}
+
+test "a show agrees with its storyboard, however it's paused and jostled" (
+  sketches: Sketches,
+  start: u8,
+  pause_gap: u8,
+) {
+  set_time_limit(120s)
+  first = Int(start) % sketches.size
+  var show = Show(figures, List.filled_by(sketches.size, at => act_of(sketches[at], at)), first)
+  for tick, still in storyboard(sketches, first) {
+    expect still_of(show) == still
+    show.steer(:hare, Rods { x: tick % 40 * 10 })
+    if tick % (Int(pause_gap) + 1) == 0 {
+      show.play_or_pause()
+      show.advance(figures)
+      expect still_of(show) == still
+      show.play_or_pause()
+    }
+
+    show.advance(figures)
+  }
+}
+
+fn opening_act() -> Act {
+  Act {
+    name: "",
+    scene: Scene { arrangement: Arrangement {}, performances: opening_performances() },
+  }
+}
+
+test "Dragon's limbs fly when Hare goes through it, and its rods follow all 594 frames" {
+  frames = dragon_dance().frames
+  expect frames.size == 594
+  var solo = Show(figures, [opening_act()], 0), brawl = Show(figures, [opening_act()], 0)
+  var furthest = 0.0
+  for tick in -179..594 {
+    brawl.steer(:hare, Rods { x: if tick.floor_mod(60) < 30 { -400 } else { 300 } })
+    brawl.steer(:dragon, Rods {})
+    brawl.advance(figures)
+    solo.advance(figures)
+    expect_held_by(brawl.theater.pose(:dragon), frames.get(tick) else continue)
+    for number, limb in brawl.theater.pose(:dragon).limbs {
+      furthest =
+        max(furthest, (limb.tip() - solo.theater.pose(:dragon).limbs[number].tip()).length())
+    }
+  }
+
+  expect furthest > 80.0
+}
+
+test "the lamps rise on a free puppet where it was kept, however it has been pulled about" {
+  var show = Show(figures, [opening_act(), opening_act()], 0)
+  for tick in 0..834 + 120 {
+    show.steer(:hare, Rods {})
+    show.advance(figures)
+    if tick == 500 { expect show.theater.troupe.puppet(:hare).rods == Rods {} }
+  }
+
+  expect show.caption() is none and show.theater.troupe.puppet(:hare).rods == entrance(:hare)
+}
