@@ -31,7 +31,7 @@ main {
 
 @media (width < 56rem) {
   main {
-    grid-template: "marquee" "house" "puppet" "basket" "playbill" "backstage" / minmax(0, 1fr);
+    grid-template: "marquee" "house" "puppet" "basket" "backstage" "playbill" / minmax(0, 1fr);
     padding: 0.6rem;
   }
 }

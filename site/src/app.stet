@@ -2,6 +2,8 @@ import widgets/toasts
 import widgets/tooltips
 import ./commands
 import ./hands
+import ./house
+import ./motion/show
 import ./motion/theater { Theater }
 import ./playbill
 import ./recorder
@@ -13,7 +15,7 @@ import ./trunk
 import ./views/backstage { Backstage }
 import ./views/basket { Basket }
 import ./views/marquee { Marquee }
-import ./views/prompter { Prompter }
+import ./views/prompter { Prompter, ShowControls }
 import ./views/puppet_panel { PuppetPanel }
 import ./views/scene_cards { Playbill }
 import ./views/screen { Screen }
@@ -33,7 +35,11 @@ claim never uses stage.rearrange except [playbill.put_on_stage]
 claim never uses Troupe.new except [stage.unpack_theater, Scene.troupe]
 
 // A scene's own troupe never takes the stage's place.
-claim never uses Scene.troupe except [Scene.glimpse, scene_cards.paint_opening]
+claim never uses Scene.troupe except [
+  Scene.glimpse,
+  scene_cards.paint_opening,
+  show.set_in_the_dark,
+]
 
 // The same goes for the saved ones. It's only tested that `save_arrangement` leaves them alone.
 claim never uses trunk.save_take except [recorder.finish]
@@ -85,17 +91,25 @@ claim never uses stage.choose except [basket.Tile, hands.catch_hold]
 
 // Only the clock moves the rods on, and never without posing the figures.
 claim never uses Troupe.advance except [Theater.advance]
-claim never uses Theater.advance except [stage.keep_time]
+claim never uses Theater.advance except [house.keep_time]
 
 view Page() {
   // With the house lights down, the screen fills the window.
-  var are_lights_down = false
+  var is_switched_off = false
+  live are_lights_down = @is_switched_off or house.is_showing
 
   <main class="dark" class.lights-down={@are_lights_down} on.keydown={commands.press(event)}>
-    <Marquee are_lights_down={edit @are_lights_down}/>
+    <Marquee
+      are_lights_down={@are_lights_down}
+      on.switch_lights={@is_switched_off = not @is_switched_off}
+    />
     <div class="house">
       <Screen shows_rings={not @are_lights_down}/>
-      <Prompter are_lights_down={@are_lights_down}/>
+      if house.is_showing {
+        <ShowControls/>
+      } else {
+        <Prompter are_lights_down={@are_lights_down}/>
+      }
     </div>
     if not @are_lights_down {
       <Basket/>

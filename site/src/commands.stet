@@ -2,6 +2,7 @@
 import browser
 import widgets/shortcuts { Command }
 import ./hands
+import ./house
 import ./recorder
 import ./rules/vector { Vector }
 import ./stage
@@ -33,7 +34,7 @@ pub const commands: List<Command<Cue>> = [
   Command { id: :turn, label: "Turn round", keys: "t" },
   Command { id: :next_puppet, label: "Next puppet", keys: "n" },
   Command { id: :record, label: "Record, or finish", keys: "r" },
-  Command { id: :cancel, label: "Cancel a recording", keys: "escape" },
+  Command { id: :cancel, label: "Cancel a recording, or stop the show", keys: "escape" },
   Command { id: :pause, label: "Pause, or play", keys: "p" },
 ]
 
@@ -51,20 +52,27 @@ pub fn press(event: KeyEvent) {
 }
 
 fn obey(cue: Cue) {
-  animal = stage.chosen else return
-  aim = stage.aim_of(animal)
   match cue {
-    :body(x, y) => stage.steer(animal, aim.with_shoulder(aim.shoulder() + step(x, y)))
-    :hand(x, y) => {
-      forward = if aim.faces_left() { -x } else { x }
-      stage.steer(animal, aim.with_hand(aim.hand() + step(forward, y)))
-    }
-    :depth(way) => hands.set_depth(animal, aim.depth + way * nudge)
-    :turn => stage.turn_round(animal)
+    :record => if not house.is_showing { recorder.start_or_finish() }
+    :cancel => if house.is_showing { house.leave_show() } else { stage.cancel_recording() }
+    :pause => house.play_or_pause()
     :next_puppet => hands.catch_next()
-    :record => recorder.start_or_finish()
-    :cancel => stage.cancel_recording()
-    :pause => stage.play_or_pause()
+    :body(x, y) => {
+      animal = house.chosen else return
+      aim = house.aim_of(animal)
+      house.steer(animal, aim.with_shoulder(aim.shoulder() + step(x, y)))
+    }
+    :hand(x, y) => {
+      animal = house.chosen else return
+      aim = house.aim_of(animal)
+      forward = if aim.faces_left() { -x } else { x }
+      house.steer(animal, aim.with_hand(aim.hand() + step(forward, y)))
+    }
+    :depth(way) => {
+      animal = house.chosen else return
+      hands.set_depth(animal, house.aim_of(animal).depth + way * nudge)
+    }
+    :turn => house.turn_round(house.chosen else return)
   }
 }
 

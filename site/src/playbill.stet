@@ -1,6 +1,8 @@
 // Keeping scenes, and changing the playbill.
 import page
 import widgets/toasts
+import ./house
+import ./motion/show { Act }
 import ./recorder { undo_time }
 import ./rules/animal { Animal }
 import ./rules/keepsake { recording_of }
@@ -33,7 +35,7 @@ pub fn keep() {
   id = page.uuid()
   save_label(id, Label { rank: rank_at_end(scene_dock.entries, Clock.now().ms()) })
   save_scene(id, stage.as_scene())
-  toasts.show("Scene {place + 1} is on the playbill, below the puppets.", duration: 3s)
+  toasts.show("Scene {place + 1} is on the playbill below.", duration: 3s)
 }
 
 pub fn retitle(id: Str, typed: Str) {
@@ -108,6 +110,17 @@ pub action put_on_stage(id: Text) {
   // The recordings are safe by now, and the rest would spoil a take that's being made.
   await until recorder.performer is none
   stage.rearrange(earlier_stage)
+}
+
+// The show has its own copy of the scenes, so nothing that's done to the playbill disturbs it.
+pub fn play_from(first: Size) {
+  if not @is_stage_free or first >= scene_dock.entries.size { return }
+  acts = scene_dock.entries.map(entry => Act {
+    name: name_of(entry.id),
+    scene: scene_of(entry.id) else panic("a listed scene is missing"),
+  })
+
+  house.start_show(acts, first)
 }
 
 fn asks_to_undo(notice: Str) -> Bool {

@@ -1,20 +1,15 @@
-// The theater that the page shows, and the clock that runs it.
+// The family's own stage, where scenes are made.
 import ./animals/basket { cut_figure }
 import ./leather/scenery { Scenery }
 import ./motion/floor_plan { Prop }
 import ./motion/theater { Theater }
-import ./orchestra
 import ./rules/animal { Animal }
 import ./rules/keepsake { Arrangement, gather_troupe, places_of, recording_of }
 import ./rules/lamps { Lamp, LampName }
-import ./rules/recording { ticks_per_second }
 import ./rules/rods { Rods }
 import ./rules/scene { Scene }
 import ./rules/vector { Vector }
 import ./trunk
-
-// A hidden tab gets no frames, so a long gap counts as a short one.
-const longest_frame_ms = 250.0
 
 // In the order of `Animal.all`.
 pub var figures = Animal.all.map(cut_figure)
@@ -69,9 +64,7 @@ pub fn choose(animal: Animal) {
 
 pub fn put_away(animal: Animal) { @theater.troupe.set_on_stage(animal, false) }
 
-pub fn aim_of(animal: Animal) -> Rods { @theater.troupe.puppet(animal).aim }
 pub fn steer(animal: Animal, aim: Rods) { @theater.troupe.steer(animal, aim) }
-pub fn turn_round(animal: Animal) { steer(animal, aim_of(animal).turned_round()) }
 
 pub fn set_backdrop(choice: Scenery) { @backdrop = choice }
 pub fn set_lamp(name: LampName, lamp: Lamp) { @theater.lamps.named(name) = lamp }
@@ -95,16 +88,5 @@ pub fn load_recording(animal: Animal) {
   }
 }
 
-// Ticks come at one rate on every device, so a recording always plays at the speed it was made.
-task keep_time {
-  var last_frame = await Window.next_frame(), ticks_due = 0.0
-  loop {
-    now = await Window.next_frame()
-    ticks_due += min(now - last_frame, longest_frame_ms) * F64(ticks_per_second) / 1000.0
-    last_frame = now
-    while ticks_due > 0.5 {
-      orchestra.clack(@theater.advance())
-      ticks_due -= 1.0
-    }
-  }
-}
+// Runs one tick, and returns the speed of its hardest blow.
+pub fn advance() -> F64 { @theater.advance() }

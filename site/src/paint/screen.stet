@@ -45,7 +45,7 @@ pub fn ScreenPainter.new(canvas: HTMLCanvasElement, figures: [Figure]) -> Screen
   }
 }
 
-pub fn ScreenPainter.paint(edit self, theater: Theater, scenery: Scenery) {
+pub fn ScreenPainter.paint(edit self, theater: Theater, scenery: Scenery, brightness: F64 = 1.0) {
   // Each lit lamp's light is added once, and an unlit one's never.
   claim every lamp: LampName {
     ScreenPainter.add_light(name: lamp).calls.size
@@ -57,7 +57,7 @@ pub fn ScreenPainter.paint(edit self, theater: Theater, scenery: Scenery) {
   if replace(edit @scenery_on_cloth, scenery) != scenery { paint_cloth(@cloth, scenery) }
   @pen.fill_style = "rgb(20 13 16)"
   @pen.fill_rect(0, 0, width, height)
-  @pen.global_alpha = wick_of(theater.lamps)
+  @pen.global_alpha = brightness * wick_of(theater.lamps)
   for name in LampName.all {
     if theater.lamps.named(name).is_lit { @add_light(name, theater) }
   }

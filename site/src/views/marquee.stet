@@ -1,25 +1,36 @@
 import icons { Icon }
+import ../house
 import ../leather/scenery { Scenery }
 import ../orchestra
 import ../playbill
+import ../scene_dock
 import ../stage
 import ./help { Help }
 import ./single_press { SinglePress }
 
-pub view Marquee(edit are_lights_down: Bool) {
+pub view Marquee(are_lights_down: Bool, on.switch_lights) {
   var shows_help = false
 
-  <header class="marquee" class.beside={@are_lights_down}>
+  <header class="marquee" class.beside={are_lights_down}>
     <h1>"Behind the Cotton Screen"</h1>
     <div class="row">
-      if not @are_lights_down {
+      if not are_lights_down {
         <SinglePress disabled={not playbill.is_stage_free} on.press={playbill.keep()}>
           <Icon name={icons.bookmark_plus}/>"Keep scene"
         </SinglePress>
+        <SinglePress
+          id="play-show"
+          disabled={not playbill.is_stage_free or scene_dock.entries.is_empty()}
+          on.press={playbill.play_from(0)}
+        >
+          <Icon name={icons.play}/>"Play show"
+        </SinglePress>
       }
-      <select aria-label="Scenery" value={stage.backdrop} on.change={stage.set_backdrop(value)}>
-        for choice in Scenery.all { <option value={choice.name}>{choice.title}</option> }
-      </select>
+      if not house.is_showing {
+        <select aria-label="Scenery" value={stage.backdrop} on.change={stage.set_backdrop(value)}>
+          for choice in Scenery.all { <option value={choice.name}>{choice.title}</option> }
+        </select>
+      }
       <button class="ghost" aria-pressed={orchestra.is_on} on.click={orchestra.toggle()}>
         <Icon name={if orchestra.is_on { icons.volume_2 } else { icons.volume_x }}/>
         <span>"Sound"</span>
@@ -27,10 +38,12 @@ pub view Marquee(edit are_lights_down: Bool) {
       <button class="ghost" on.click={@shows_help = true}>
         <Icon name={icons.book_open}/><span>"Help"</span>
       </button>
-      <button on.click={@are_lights_down = not @are_lights_down}>
-        <Icon name={if @are_lights_down { icons.sun } else { icons.moon_star }}/>
-        if @are_lights_down { "Lights up" } else { "Lights down" }
-      </button>
+      if not house.is_showing {
+        <button on.click={on.switch_lights()}>
+          <Icon name={if are_lights_down { icons.sun } else { icons.moon_star }}/>
+          if are_lights_down { "Lights up" } else { "Lights down" }
+        </button>
+      }
     </div>
   </header>
   if @shows_help { <Help on.close={@shows_help = false}/> }

@@ -16,6 +16,8 @@ p {
   line-height: 1.3;
 }
 
+.progress { font-variant-numeric: tabular-nums; }
+
 .count-in, .clock {
   position: absolute;
   background: #1d1012c8;

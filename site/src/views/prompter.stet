@@ -1,9 +1,12 @@
 // The recording buttons under the screen, and a line that says what to do next.
 import icons { Icon }
+import ../house
+import ../motion/show { Show }
 import ../recorder
 import ../rules/animal { Animal }
 import ../rules/optics { is_near_screen }
 import ../rules/recording { max_ticks, ticks_per_second }
+import ../rules/scene { running_time }
 import ../rules/vector { Vector }
 import ../stage
 import ./puppet_panel { DimControls }
@@ -72,16 +75,36 @@ pub view Prompter(are_lights_down: Bool) {
 }
 
 view Playback() {
-  live is_playing = stage.theater.troupe.is_playing
-
-  <button disabled={not stage.can_pause} on.click={stage.play_or_pause()}>
-    if @is_playing { <Icon name={icons.pause}/>"Pause" } else { <Icon name={icons.play}/>"Play" }
-  </button>
+  <PauseButton is_playing={stage.theater.troupe.is_playing} disabled={not stage.can_pause}/>
   if stage.chosen is some(animal) and stage.theater.troupe.follows_recording(animal) {
     <button aria-label="Erase {animal.title}’s recording" on.click={recorder.erase(animal)}>
       <Icon name={icons.eraser}/>"Erase"
     </button>
   }
+}
+
+view PauseButton(is_playing: Bool, ...button) {
+  <button ... on.click={house.play_or_pause()}>
+    if is_playing { <Icon name={icons.pause}/>"Pause" } else { <Icon name={icons.play}/>"Play" }
+  </button>
+}
+
+// These take the prompter's place during a show.
+pub view ShowControls() {
+  live is_playing = house.show?.is_playing == true
+  live progress = house.show.map(progress_of) else ""
+
+  <div class="prompter">
+    <PauseButton is_playing={@is_playing}/>
+    <button on.click={house.leave_show()}><Icon name={icons.square}/>"Stop"</button>
+    <small class="progress" role="timer">{@progress}</small>
+    <DimControls/>
+  </div>
+}
+
+fn progress_of(show: Show) -> Text {
+  length = running_time(show.theater.troupe)
+  "Scene {show.place + 1} of {show.acts.size}: {seconds(show.elapsed())} of {seconds(length)} s"
 }
 
 // This lies over the screen, where a performer is looking.

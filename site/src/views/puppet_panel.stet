@@ -1,15 +1,15 @@
 import icons { Icon }
 import ../hands
+import ../house
 import ../recorder
 import ../rules/animal { Animal }
 import ../rules/optics { max_puppet_depth }
 import ../rules/rods { half_turn }
 import ../rules/shadows { Shadow }
-import ../stage
 
 pub view PuppetPanel() {
   <section class="panel puppet-panel" aria-label="The chosen puppet">
-    if stage.chosen is some(animal) {
+    if house.chosen is some(animal) {
       <RodControls animal={animal}/>
       <ShadowSizes animal={animal}/>
     } else {
@@ -19,12 +19,12 @@ pub view PuppetPanel() {
 }
 
 view RodControls(animal: Animal) {
-  live is_recorded = stage.theater.troupe.follows_recording(animal)
-  live aim = stage.aim_of(animal)
+  live is_recorded = house.theater.troupe.follows_recording(animal)
+  live aim = house.aim_of(animal)
 
   <header>
     <h2>{animal.title}</h2>
-    <button class="small" disabled={@is_recorded} on.click={stage.turn_round(animal)}>
+    <button class="small" disabled={@is_recorded} on.click={house.turn_round(animal)}>
       <Icon name={icons.arrow_left_right}/>"Turn round"
     </button>
   </header>
@@ -39,7 +39,7 @@ view RodControls(animal: Animal) {
       step="5"
       disabled={@is_recorded}
       value={half_turn - @aim.turn}
-      on.input={stage.steer(animal, @aim.with_turn(half_turn - value))}
+      on.input={house.steer(animal, @aim.with_turn(half_turn - value))}
     />
     <span>"Face right"</span>
   </div>
@@ -47,7 +47,7 @@ view RodControls(animal: Animal) {
 
 // What's left of the panel when the lights are down.
 pub view DimControls() {
-  animal = stage.chosen else return
+  animal = house.chosen else return
 
   <div class="dim-controls">
     <button
@@ -71,15 +71,15 @@ view DepthSlider(animal: Animal) {
     min="0"
     max={max_puppet_depth}
     step="10"
-    disabled={stage.theater.troupe.follows_recording(animal)}
-    value={Int(stage.aim_of(animal).depth)}
+    disabled={house.theater.troupe.follows_recording(animal)}
+    value={Int(house.aim_of(animal).depth)}
     on.input={hands.set_depth(animal, value)}
   />
   <span>"Lamps"</span>
 }
 
 view ShadowSizes(animal: Animal) {
-  live lines = stage.theater.shadows().filter(shadow => shadow.animal == animal).map(describe)
+  live lines = house.theater.shadows().filter(shadow => shadow.animal == animal).map(describe)
 
   <ul class="shadow-sizes muted">
     for place, line in @lines key place { <li>{line}</li> }

@@ -18,7 +18,7 @@
   top: 0.7rem;
   left: 0.7rem;
   z-index: 1;
-  background: #1d1012dd;
+  background-color: #1d1012dd;
   color: #ffe9c4;
 }
 

@@ -93,6 +93,14 @@ view Card(entry: Entry) {
     <div class="cues">
       <SinglePress
         class="small"
+        aria-label="Play from here: {name}"
+        disabled={not playbill.is_stage_free}
+        on.press={playbill.play_from(place)}
+      >
+        <Icon name={icons.play}/>"Play from here"
+      </SinglePress>
+      <SinglePress
+        class="small"
         aria-label="Put {name} on stage"
         disabled={not playbill.is_stage_free}
         on.press={

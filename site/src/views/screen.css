@@ -1,5 +1,6 @@
 .proscenium {
   position: relative;
+  container-type: inline-size;
   padding: 11px;
   border-radius: 8px;
   background:
@@ -20,3 +21,15 @@ canvas {
 
 .can-grab { cursor: grab; }
 .can-grab:active { cursor: grabbing; }
+
+.caption {
+  position: absolute;
+  inset: 8%;
+  align-content: center;
+  color: #f6d9a0;
+  font: italic 6.5cqw / 1.2 var(--font-heading);
+  text-align: center;
+  text-wrap: balance;
+  overflow-wrap: anywhere;
+  pointer-events: none;
+}

@@ -1,5 +1,6 @@
 import browser
 import ../hands
+import ../house
 import ../paint/screen { ScreenPainter }
 import ../rules/optics { screen_height, screen_width }
 import ../rules/vector { Vector }
@@ -8,14 +9,14 @@ import ./prompter { Timer }
 
 pub view Screen(shows_rings: Bool) {
   var is_over_shadow = false
-  live shadow_count = stage.theater.shadows().size
+  live shadow_count = house.theater.shadows().size
   live has_rings = shows_rings
 
   fn keep_painting(canvas: HTMLCanvasElement) {
     var painter = ScreenPainter(canvas, stage.figures) else return
     loop {
-      painter.paint(stage.theater, stage.backdrop)
-      if @has_rings { painter.ring_hands(stage.theater) }
+      painter.paint(house.theater, house.backdrop, brightness: house.brightness)
+      if @has_rings { painter.ring_hands(house.theater) }
       _ = await Window.next_frame()
     }
   }
@@ -37,11 +38,12 @@ pub view Screen(shows_rings: Bool) {
       on.pointerup={hands.let_go(event.id)}
       on.pointercancel={hands.let_go(event.id)}
       on.dblclick={
-        if hands.grip_under(spot_under(event)) is some(grip) { stage.turn_round(grip.animal) }
+        if hands.grip_under(spot_under(event)) is some(grip) { house.turn_round(grip.animal) }
       }
       on.wheel={roll(event)}
     ></canvas>
-    <Timer/>
+    <div class="caption" role="status">{house.show?.caption() else ""}</div>
+    if not house.is_showing { <Timer/> }
   </div>
 }
 
