@@ -1,10 +1,13 @@
+import json
 import test_tabs { BrowserTab, css, role, wait }
 import ./audience {
   color_on_cloth, drag_shadow, expect_all_in_sight, fox_scene, keep_scene, light_at,
   open_first_visit, open_playbill, open_theater, open_two_scenes, playbill_in, point, red_at,
   saved_in, saved_scene, screen, undo,
 }
-import ./rules/keepsake { Arrangement, opening_performances }
+import ./rules/keepsake { Arrangement, Performance, Place, opening_performances }
+import ./rules/lamps { Lamps }
+import ./rules/recording { Recording }
 import ./rules/scene { Scene }
 
 with test_tabs
@@ -200,4 +203,68 @@ test "a show fits a phone either way up, and a finger can start and stop it" {
   expect not tab.overflows_horizontally(css(".caption"))
   tab.tap("Stop")
   expect tab.is_visible("Backstage")
+}
+
+// Six recordings of 30 seconds, whose numbers are as long as they can be. The lamps are out, since
+// painting twelve shadows for seven minutes takes a test too long.
+fn longest_scene(number: Int) -> Scene {
+  performances = Animal.all.map(animal => {
+    frames = List.filled_by(1800, tick => Rods {
+      x: -100 - tick % 700,
+      y: -100 - number * 6 - Int(animal),
+      depth: 100 + tick / 10,
+      turn: 180,
+      hand_x: -100,
+      hand_y: -100 - tick % 30,
+    })
+
+    Performance { animal, recording: Recording(frames) }
+  })
+
+  places = Animal.all.map(animal => Place { animal })
+  Scene {
+    arrangement: Arrangement { places, lamps: Lamps {}.put_out(), scenery: :bare },
+    performances,
+  }
+}
+
+test "twelve of the longest scenes are kept whole, leave room for a take, and play for 408 s" {
+  set_time_limit(10m)
+  tab = open_first_visit()
+  for number in 0..12 {
+    scene = longest_scene(number)
+    tab.store(:local, "arrangement", json.encode(scene.arrangement))
+    tab.store(:local, "performances", json.encode(scene.performances))
+    tab.reload()
+    expect playbill_in(tab).size == number
+    tab.click("Keep scene")
+  }
+
+  tab.click("Keep scene")
+  expect tab.is_visible("The playbill holds twelve scenes. Remove or replace one first.")
+  tab.reload()
+  expect playbill_in(tab) == List.filled_by(12, place => "Scene {place + 1}, 30.0 s")
+
+  // A scene that's put on stage is saved as its cast's own recordings, where it can be read.
+  for number in 0..12 {
+    tab.press_in("Put Scene {number + 1} on stage", "enter")
+    expect saved_in(tab) == longest_scene(number).performances
+  }
+
+  tab.reload()
+  tab.set_frame_rate(4)
+  wait(0.5s)
+  tab.click("Record Hare")
+  wait(4s)
+  tab.click("Finish")
+  tab.reload()
+  expect saved_in(tab).map(kept => kept.recording.frames.size) == [1800, 61, 1800, 1800, 1800, 1800]
+
+  expect playbill_in(tab).size == 12
+  wait(0.5s)
+  tab.click("Play show")
+  wait(407.75s)
+  expect caption(tab) == ""
+  wait(0.25s)
+  expect caption(tab) == "The End"
 }
