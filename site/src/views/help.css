@@ -1,10 +1,14 @@
-.help { width: 46rem; }
+.help { width: 56rem; }
 
 h2 { outline: none; }
 
 .pages {
   display: grid;
-  grid-template-columns: repeat(auto-fit, minmax(15rem, 1fr));
+  grid-template-columns: minmax(0, 1fr) 19rem;
   align-items: start;
   gap: 1rem 2.5rem;
+}
+
+@media (width < 44rem) {
+  .pages { grid-template-columns: minmax(0, 1fr); }
 }

@@ -22,6 +22,23 @@ pub view Help(on.close) {
           "Record one puppet for up to 30 seconds, and then bump its shadow with another’s. "
           "Limbs will fly, but the recorded rods never stray."
         </p>
+        <p>
+          <strong>"Keep a scene. "</strong>
+          "Keep scene adds the stage to the playbill, which holds twelve. "
+          "There you can title a scene, move it by its arrows or its handle, or remove it. "
+          "To rework one, put it on stage, and then replace it by the stage. "
+          "A slip can be undone for ten seconds, and F8 takes the keys to Undo."
+        </p>
+        <p>
+          <strong>"Play the show. "</strong>
+          "Play show runs each scene once, after a title to read aloud, and Play from here starts partway. "
+          "You can join in with any unrecorded puppet, and none of that is kept. "
+          "Pause halts the show, and Stop brings back your stage."
+        </p>
+        <p>
+          <strong>"With the lights down, "</strong>
+          "press the puppet’s name to change puppets, and slide it toward the lamps."
+        </p>
       </div>
       <shortcuts.Sheet commands={commands.commands}/>
     </div>
