@@ -3,24 +3,14 @@
 
 .scenes {
   display: grid;
-  grid-template-columns: repeat(auto-fill, minmax(min(16rem, 100%), 1fr));
+  grid-template-columns: repeat(auto-fill, minmax(min(18rem, 100%), 1fr));
   gap: 0.75rem;
   margin: 0 0 0.25rem;
   padding: 0;
   list-style: none;
 }
 
-.scenes > :global(li) { position: relative; padding: 0.4rem; background: var(--night); }
-
-/* The handle lies on the picture's corner. */
-.scenes > :global(li) > :global(button) {
-  position: absolute;
-  top: 0.7rem;
-  left: 0.7rem;
-  z-index: 1;
-  background-color: #1d1012dd;
-  color: #ffe9c4;
-}
+.scenes > :global(li) { gap: 0; padding: 0.4rem 0.4rem 0.4rem 0; background: var(--night); }
 
 .scene {
   display: grid;
