@@ -93,6 +93,12 @@ claim never uses stage.choose except [basket.Tile, hands.catch_hold]
 claim never uses Troupe.advance except [Theater.advance]
 claim never uses Theater.advance except [house.keep_time]
 
+// The stage's rods, its clock and its Pause are reached only by way of these, which are proved to
+// leave them alone during a show.
+claim never uses stage.steer except [house.steer]
+claim never uses stage.advance except [house.advance]
+claim never uses stage.play_or_pause except [house.play_or_pause]
+
 view Page() {
   // With the house lights down, the screen fills the window.
   var is_switched_off = false

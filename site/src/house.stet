@@ -49,14 +49,20 @@ pub fn aim_of(animal: Animal) -> Rods { @theater.troupe.puppet(animal).aim }
 pub fn turn_round(animal: Animal) { steer(animal, aim_of(animal).turned_round()) }
 
 pub fn steer(animal: Animal, aim: Rods) {
+  claim if old @show is not none { stage.steer never called }
+
   if edit @show is some(on) { on.steer(animal, aim) } else { stage.steer(animal, aim) }
 }
 
 pub fn play_or_pause() {
+  claim if old @show is not none { stage.play_or_pause never called }
+
   if edit @show is some(on) { on.play_or_pause() } else { stage.play_or_pause() }
 }
 
 fn advance() -> F64 {
+  claim if old @show is not none { stage.advance never called }
+
   if edit @show is some(on) { on.advance(stage.figures) } else { stage.advance() }
 }
 

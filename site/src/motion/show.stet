@@ -1,9 +1,11 @@
 // Plays scenes one after another, in a theater of its own.
 import ../leather/figure { Figure }
 import ../rules/animal { Animal }
+import ../rules/keepsake { recording_of }
 import ../rules/recording { ticks_per_second }
 import ../rules/rods { Rods }
 import ../rules/scene { Scene, running_time }
+import ../rules/troupe { Troupe, interval_ticks }
 import ./theater { Theater }
 
 const title_ticks = 2 * ticks_per_second
@@ -20,9 +22,29 @@ pub type Show {
   pub readonly is_playing: Bool = true,
   pub readonly theater: Theater,
 }
+  claim @place < @acts.size
+  // A scene has two seconds of title and one of rising lamps before it, and one of fading after.
+  claim 0 <= @tick <= 180 + running_time(@theater.troupe) + 60
+  // Just its cast is on stage, with its own recordings, and nothing is being recorded.
+  claim is_cast_from(@theater.troupe, @acts[@place].scene)
+  // The recordings keep in step with the show, and stay at their ends. A Troupe's own claim then
+  // puts each recorded rod on that frame.
+  claim @theater.troupe.tick == max(-interval_ticks, min(@tick - 180, @theater.troupe.length() - 1))
+  // Playing changes no scene, and only the clock moves the show on.
+  claim every method { @acts == old @acts }
+  claim every method except [advance] { @place == old @place and @tick == old @tick }
+
+spec fn is_cast_from(troupe: Troupe, scene: Scene) -> Bool {
+  troupe.draft is none and every animal: Animal {
+    troupe.puppet(animal).is_on_stage == scene.casts(animal)
+      and troupe.puppet(animal).recording == recording_of(scene.performances, animal)
+  }
+}
 
 pub fn Show.new(figures: [Figure], take acts: List<Act>, first: Size) -> Show {
   require first < acts.size
+
+  claim result.acts == old acts and result.place == first and result.tick == 0 and result.is_playing
 
   theater = set_in_the_dark(figures, acts[first].scene)
   Show { acts, place: first, theater }
@@ -64,19 +86,34 @@ pub fn Show.steer(edit self, animal: Animal, aim: Rods) {
 
 // Runs one tick, and returns the speed of its hardest blow.
 pub fn Show.advance(edit self, figures: [Figure]) -> ignorable F64 {
-  if @is_playing and not @is_over() { @tick += 1 }
-  if @is_over() and @place + 1 < @acts.size {
+  // It goes on by just one tick, and from a scene's last to the next one's first. It stands still
+  // only while it's paused, and once the last scene has ended.
+  spec end = 180 + running_time(old @theater.troupe) + 60
+  spec next = if old @is_playing { min(old @tick + 1, end) } else { old @tick }
+  claim (@place, @tick)
+    == if next == end and old @place + 1 < @acts.size {
+      (old @place + 1, 0)
+    } else {
+      (old @place, next)
+    }
+
+  claim @is_playing == old @is_playing
+
+  span = @span()
+  tick = if @is_playing and not @is_over() { @tick + 1 } else { @tick }
+  if tick == span and @place + 1 < @acts.size {
+    @theater = set_in_the_dark(figures, @acts[@place + 1].scene)
     @place += 1
     @tick = 0
-    @theater = set_in_the_dark(figures, @scene())
     return 0.0
   }
 
   lamps = @scene().arrangement.lamps
-  @theater.lamps = if @is_dark() { lamps.put_out() } else { lamps }
+  @theater.lamps = if title_ticks <= tick < span { lamps } else { lamps.put_out() }
+  @tick = tick
 
   // Left to itself the troupe would loop, so it plays only until it has caught up with the show.
-  due = min(@tick - lead_in_ticks, @theater.troupe.length() - 1)
+  due = min(tick - lead_in_ticks, @theater.troupe.length() - 1)
   @theater.troupe.set_playing(@theater.troupe.tick < due)
   @theater.advance()
 }

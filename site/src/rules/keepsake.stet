@@ -6,7 +6,7 @@ import ./lamps { Lamps }
 import ./opening { dragon_dance, entrance }
 import ./recording { Recording }
 import ./rods { Rods }
-import ./troupe { Troupe }
+import ./troupe { Troupe, interval_ticks }
 
 // Where a puppet on stage was left. It's none if a recording, or its entrance, decides that.
 pub data Place is Json { animal: Animal, rods: Rods? = none }
@@ -103,6 +103,17 @@ pub fn gather_troupe(places: [Place], performances: [Performance]) -> Troupe {
       performances.all(kept => kept.animal != animal)
     }
   }
+
+  claim every animal: Animal {
+    result.puppet(animal).recording == recording_of(performances, animal)
+  }
+
+  // Just those with places are on stage, and the performance has yet to start.
+  claim every animal: Animal {
+    result.puppet(animal).is_on_stage == places.any(place => place.animal == animal)
+  }
+
+  claim result.draft is none and result.tick == -interval_ticks
 
   var troupe = Troupe(animal => {
     first_frame = performances.first_where(kept => kept.animal == animal)?.recording.at(0)

@@ -13,12 +13,18 @@ pub data Entry { key id: Text, label: Label }
 
 // A scene whose label is lost or damaged is still listed, first and with no title.
 pub fn running_order(ids: [Text], labels: Map<Text, Label>) -> List<Entry> {
+  // No scene is left out or listed twice, whatever has become of the labels.
+  claim is_permutation(result, ids.map(id => Entry { id, label: labels.get(id) else Label {} }))
+  claim every place in 1..result.size { result[place - 1].label.rank <= result[place].label.rank }
+
   entries = ids.map(id => Entry { id, label: labels.get(id) else Label {} })
   entries.sorted_by(entry => (entry.label.rank, entry.id[..]))
 }
 
 // Going by the clock puts a new scene after one that has just been removed too, and may come back.
 pub fn rank_at_end(entries: [Entry], now_ms: Int) -> Int {
+  claim result >= now_ms and entries.all(entry => entry.label.rank < result)
+
   var rank = now_ms
   for entry in entries { rank = max(rank, entry.label.rank + 1) }
   rank

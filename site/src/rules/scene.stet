@@ -2,7 +2,7 @@
 import json { Json }
 import ../leather/scenery { Scenery }
 import ./animal { Animal }
-import ./keepsake { Arrangement, Performance, Place, gather_troupe, places_of }
+import ./keepsake { Arrangement, Performance, Place, gather_troupe, places_of, recording_of }
 import ./lamps { Lamps }
 import ./recording { ticks_per_second }
 import ./troupe { Troupe }
@@ -13,6 +13,14 @@ pub data Scene is Json { arrangement: Arrangement, performances: List<Performanc
 
 // Those in the basket are left out, and so are their recordings.
 pub fn Scene.new(troupe: Troupe, lamps: Lamps, scenery: Scenery) -> Scene {
+  claim result.arrangement.lamps == lamps and result.arrangement.scenery == scenery
+  claim every animal: Animal {
+    puppet = troupe.puppet(animal)
+    result.casts(animal) == puppet.is_on_stage
+      and recording_of(result.performances, animal)
+        == if puppet.is_on_stage { puppet.recording } else { none }
+  }
+
   performances = troupe.on_stage().filter_map(animal => {
     troupe.puppet(animal).recording.map(recording => Performance { animal, recording })
   })
@@ -29,12 +37,19 @@ pub fn Scene.casts(self, animal: Animal) -> Bool {
 
 // Gives its cast just the recordings that they have in it, or none. Everyone else keeps theirs.
 pub fn Scene.hand_out(self, edit saved: List<Performance>) {
+  claim every kept: Performance {
+    saved.has(kept)
+      == if @casts(kept.animal) { @performances.has(kept) } else { (old saved).has(kept) }
+  }
+
   saved.retain(kept => not @casts(kept.animal))
   saved.append(@performances.filter(kept => @casts(kept.animal)))
 }
 
 // How many ticks a scene with these puppets lasts, without its title and its fades.
 pub fn running_time(troupe: Troupe) -> Int {
+  claim result == if troupe.length() == 0 { 300 } else { troupe.length() }
+
   if troupe.length() > 0 { troupe.length() } else { unrecorded_ticks }
 }
 

@@ -53,6 +53,10 @@ spec fn has_more_to_play(puppet: Puppet, tick: Int) -> Bool {
   puppet.is_on_stage and puppet.recording is some(recording) and tick + 1 < recording.frames.size
 }
 
+spec fn frames_on_stage(puppet: Puppet) -> Int {
+  if puppet.is_on_stage and puppet.recording is some(recording) { recording.frames.size } else { 0 }
+}
+
 fn is_drafting(draft: Draft?, place: Int) -> Bool {
   // The claim about playback lets off whoever this names, so it mustn't name anyone else.
   claim every animal: Animal {
@@ -84,8 +88,13 @@ pub fn Troupe.follows_recording(self, animal: Animal) -> Bool {
 
 // The performance lasts as many ticks as the longest recording on stage.
 pub fn Troupe.length(self) -> Int {
+  claim every puppet in @puppets { frames_on_stage(puppet) <= result }
+  claim @puppets.any(puppet => frames_on_stage(puppet) == result)
+
   var longest = 0
-  for puppet in @puppets {
+  for place, puppet in @puppets {
+    invariant longest == 0 or @puppets[..place].any(earlier => frames_on_stage(earlier) == longest)
+
     if puppet.is_on_stage and puppet.recording is some(recording) {
       longest = max(longest, recording.frames.size)
     }
@@ -190,8 +199,15 @@ pub fn Troupe.advance(edit self) {
     (@tick < 0) == not (old @puppets).any(puppet => has_more_to_play(puppet, old @tick))
   }
 
+  // The wait before the start is counted down a tick at a time.
+  claim if old @is_playing and old @tick < -1 { @tick == old @tick + 1 }
+
   claim if not old @is_playing { @tick == old @tick }
   claim @is_playing == old @is_playing
+
+  // A tick neither starts a take nor changes who is on stage.
+  claim (@draft is none) == (old @draft is none)
+  claim every place, before in old @puppets { @puppets[place].is_on_stage == before.is_on_stage }
 
   // Until it's thirty seconds long, a draft misses no tick. It keeps the frames that it has, and
   // after the count-in, gains the rods as they now are.
