@@ -18,12 +18,13 @@ view Tile(animal: Animal) {
   live is_recorded = stage.theater.troupe.follows_recording(animal)
 
   <li class.on-stage={@is_on_stage}>
+    // The second half of a double click may land here, once Stop has brought the basket back.
     <button
       class="plain tile"
       aria-label={animal.title}
       aria-describedby="whereabouts-{animal.name}"
       aria-pressed={stage.chosen == animal}
-      on.click={stage.choose(animal)}
+      on.click={if event.click_count <= 1 { stage.choose(animal) }}
     >
       <canvas
         width="200"
