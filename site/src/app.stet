@@ -34,13 +34,6 @@ claim never uses stage.load_recording except [recorder.erase, recorder.offer_und
 claim never uses stage.rearrange except [playbill.put_on_stage]
 claim never uses Troupe.new except [stage.unpack_theater, Scene.troupe]
 
-// A scene's own troupe never takes the stage's place.
-claim never uses Scene.troupe except [
-  Scene.glimpse,
-  scene_cards.paint_opening,
-  show.set_in_the_dark,
-]
-
 // The same goes for the saved ones. It's only tested that `save_arrangement` leaves them alone.
 claim never uses trunk.save_take except [recorder.finish]
 claim never uses trunk.save_cast except [playbill.put_on_stage]
@@ -57,6 +50,13 @@ claim never uses Storage.set except [
   trunk.swap_recording,
   trunk.save_arrangement,
   Storage.set_file,
+]
+
+// A scene's own troupe never takes the stage's place.
+claim never uses Scene.troupe except [
+  Scene.glimpse,
+  scene_cards.paint_opening,
+  show.set_in_the_dark,
 ]
 
 // Only these can save a scene. The playbill is kept in files, by a task of `storage.records` that

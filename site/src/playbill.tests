@@ -278,3 +278,14 @@ test "undoing Put on stage waits for a take, and keeps it" {
   expect saved_lengths(tab) == ["Fox 0.4", "Dragon 9.9"]
   expect tab.texts(css(".on-stage")) == ["Hare on stage", "Dragon recorded"]
 }
+
+test "if two tabs each keep a twelfth scene at the same moment, both stay, and can be moved" {
+  set_time_limit(120s)
+  tab = open_playbill(List.filled_by(12, place => fox_scene(place + 1)))
+  tab.store_file("scenes/other", json.encode(fox_scene(20)))
+  tab.store_file("labels/other", `{"rank":11}`)
+  expect playbill_in(tab)[11..] == ["Scene 12, 1.2 s", "Scene 13, 2.0 s"]
+  for button in ["Move Scene 13 earlier", "Keep scene"] { tab.click(button) }
+  tab.reload()
+  expect playbill_in(tab)[11..] == ["Scene 12, 2.0 s", "Scene 13, 1.2 s"]
+}
