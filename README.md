@@ -14,6 +14,7 @@ experimental, and it has only been tried in Chromium.
   Double-click to turn it edgewise and round.
 - **Record** one puppet, and then bump its shadow with another's. Dragon comes with a recording.
 - **Set the scene** with the lamps, the scenery and the sound, and press Lights down.
+- **Tell a story** by keeping scenes on the playbill, and press Play show.
 
 ## The playbill and the show
 
@@ -34,6 +35,19 @@ experimental, and it has only been tried in Chromium.
 - In a show, unrecorded puppets can be moved and can jostle the others, but none of that is kept.
   Nothing can be recorded or erased, and the cast, lamps and scenery can't be changed. Leaving or
   reloading brings back the stage as it was.
+
+Where the ticket was open:
+
+- Puppets can't be moved while a title is up, so the lamps always rise on their first positions. A
+  paused show leaves the unrecorded ones free, as the stage does.
+- An Undo that's still on offer during a show acts on the stage or the playbill behind it.
+- Undoing Put on stage leaves any newer recording. During a take, it saves the old recordings at
+  once, and brings back the rest of the stage when the take ends.
+- Replacing can't be undone once that scene has been replaced again or removed. If the playbill has
+  filled up since a scene was removed, its Undo says so, and is offered again.
+- If two tabs each keep a twelfth scene at the same moment, all thirteen stay.
+- A damaged scene is left in storage and counted under the playbill's heading, but takes up no
+  place. One whose title and place are damaged comes first, with a blank title.
 
 ## Rules and limits of the stage
 
@@ -83,24 +97,55 @@ experimental, and it has only been tried in Chromium.
 - *Proved of saving:* Putting one puppet's recording in the saved list, or taking it out, leaves the
   others, and no recording goes but the one that the caller names. Each puppet gets its own from
   that list, on stage or in the basket.
-- *Checked by the compiler, for the whole page:* Only finishing, Erase, Undo and loading the show
-  can call the code that replaces, erases or saves a recording. The only other code that stores a
-  text is what saves the stage. Only the buttons under the screen and the keys can start a
-  recording, and only they and putting a puppet away can cancel one. Only the clock runs a tick.
+- *Checked by the compiler, for the whole page:* Only finishing, Erase, Put on stage, Undo and
+  loading the stage can call the code that replaces, erases or saves a puppet's own recording. The
+  only other code that stores a text is what saves the stage. Only the buttons under the screen and
+  the keys can start a recording, and only they and putting a puppet away can cancel one. Only the
+  clock runs a tick.
 - *Only tested:* That a posed figure's shoulder and hand lie on those rods, for all six animals,
   under generated shakes and knocks, and through a recorded brawl. That there are 60 ticks a second.
   That the right frames reach the browser's storage and read back the same, and that saving the
   stage leaves them alone. That Erase and Undo name the right recording to give up, and that Undo is
   offered for each one that goes.
-- *Not checked:* That the show is loaded only once. Code in stage.stet could also put an older copy
-  of the whole troupe in its place.
+- *Not checked:* That the stage is loaded only at the start, by Put on stage and by its Undo. Code
+  in stage.stet could also put an older copy of the whole troupe in its place.
 - *Checked at run time:* A saved recording that's out of range or unreadable is left out, and the
   others are kept. If that leaves none, Dragon gets its dance back. Damaged places, lamps or scenery
   each give way to the opening scene's.
 
-The proofs say nothing of a call that panics, and the painter's rest on Stet's experimental model of
-a page. The swinging, where and how hard knocks land, the controls and the backstage picture are
-only tested. The sound is tested only to run without an error.
+**A kept scene's contents change only when it's replaced.**
+
+- *Proved:* A new scene has just the puppets on stage, their recordings, the lamps and the scenery.
+  Putting it on stage gives its cast just its recordings, and leaves everyone else's saved ones. The
+  running order lists each scene once, whatever has become of the titles and places.
+- *Checked by the compiler:* Only Keep scene, Remove, Replace and the last two's Undo call the code
+  that saves a scene. Titling and moving don't.
+- *Only tested:* Where a scene's unrecorded puppets stand. That those buttons save the right scene,
+  and that it reads back frame for frame, with twelve of the longest too. Moving, the limit of
+  twelve, Undo, two tabs, damage and full storage.
+- *Not checked:* That no other code writes the playbill's files, since a claim can't name the task
+  of Stet's that does.
+
+**A show plays each scene once, in order, with every recorded rod where it was recorded.**
+
+- *Proved:* It starts at the scene that it's given. Unless it's paused, each tick takes it one tick
+  on, and from the end of a scene to the start of the next, until the last has ended. A scene has
+  three seconds before its recordings and one after. Just its cast is on stage, with its own
+  recordings, whose rods are exactly at each frame in turn and then hold their last.
+- *Only tested:* The titles, the fades and the first positions, against a model that writes out
+  every tick. That the playbill hands the show the right scenes, and that the screen paints them. A
+  slow device runs several ticks for each picture.
+
+**Playing a show changes neither the playbill, the stage nor any puppet's own recording.**
+
+- *Proved:* A show changes none of its copies of the scenes. While one is on, steering, pausing and
+  the clock never reach the stage.
+- *Only tested:* That R does nothing then, that catching a puppet doesn't choose it on the stage,
+  and that the controls for recording, the cast, the lamps and the scenery are gone.
+
+The proofs say nothing of a call that panics, and those of the painter and of the page's state rest
+on Stet's experimental model of a page. The swinging, where and how hard knocks land, the controls
+and the backstage picture are only tested. The sound is tested only to run without an error.
 
 ## Other things that you'll notice
 
@@ -125,14 +170,18 @@ only tested. The sound is tested only to run without an error.
 
 ## The code
 
-Everything is in site/src. The files at its top hold the page's state.
+Everything is in site/src. The files at its top hold the page's state. The stage is in
+stage.stet, and house.stet puts either that or a show on the screen. The playbill is saved in the
+browser's database, by scene_dock.stet.
 
 | Folder | What's in it |
 |-|-|
-| rules/ | Optics, rods, recordings and the list of shadows, with their claims |
+| rules/ | Optics, rods, recordings, scenes and the list of shadows, with their claims |
 | leather/, animals/ | Cutting and piercing shapes, the scenery, and the six figures |
-| motion/ | Swinging joints, knocks, and what a pointer takes hold of |
+| motion/ | Swinging joints, knocks, what a pointer takes hold of, and playing a show |
 | paint/, views/ | The canvases, and the markup around them |
 
-It uses Stet's look, icons, dialog, toasts, tooltips and shortcuts. It leaves extra/gestures, which
-merges all the fingers into one pan or pinch, because here each finger holds its own rod.
+It uses Stet's look, icons, dialog, toasts, tooltips, shortcuts and extra/sortable. It leaves
+extra/gestures, which merges all the fingers into one pan or pinch, because here each finger holds
+its own rod. It leaves extra/undo, which steps back through whole copies of one value, because each
+Undo here takes back one thing and must spare what another tab has done.
