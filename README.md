@@ -21,7 +21,16 @@ experimental, and it has only been tried in Chromium.
 - **Keep scene** adds the stage to the end of the playbill: who is on it, their recordings, the
   other puppets' rods, both lamps and the scenery. It holds twelve, and refuses a thirteenth.
 - Each scene has a picture of its opening, its length, and a title of up to 40 characters. A blank
-  title reads "Scene" and its place in the order.
+  title reads "Scene" and its place in the order. A long one wraps, so that it shows whole.
+- **Seconds** is how long a scene plays between the lamps' rise and their fade. It takes a whole
+  number from 1 to 120, on Enter or on leaving the field. While it's blank, the scene lasts until
+  its longest recording ends, or five seconds if it has none. An entry that can't be used is
+  refused with the reason, and the old one stays.
+- **Seconds never cuts a recording short,** since a show has to play every frame. A number that's
+  too small for the scene's recordings is refused. If a scene is replaced by longer ones, it keeps
+  its number but plays until they end, and its card says so.
+- Like its title, a scene's Seconds stays with it when it's moved, replaced, or removed and brought
+  back. It does nothing to the stage's own loop.
 - A scene can be moved, removed, replaced by the stage, or put on stage. That gives its cast just
   the recordings that they have in it, or none. Everyone else goes to the basket and keeps theirs.
   All but moving can be undone for ten seconds.
@@ -29,14 +38,16 @@ experimental, and it has only been tried in Chromium.
   never loses a scene that was kept in another, and a damaged scene costs only itself.
 - During a take, scenes can't be kept, replaced, put on stage or played.
 - **Play show** puts the lights down, and **Play from here** starts at a chosen scene. Each title
-  stands on the dark cloth for two seconds, and the lit lamps rise for one. The recordings play
-  once, until the longest ends, or five seconds pass if there are none. The lamps fade for one
-  second. "The End" stays until Stop or Escape, which also leave earlier. Pause and P halt it.
+  stands on the dark cloth for two seconds, and the lit lamps rise for one. The scene then lasts
+  just as long as its card says, and the lamps fade for one second. "The End" stays until Stop or
+  Escape, which also leave earlier. Pause and P halt it.
+- The recordings play once, at their own speed. A puppet whose recording has ended holds its last
+  position, and can still be jostled.
 - In a show, unrecorded puppets can be moved and can jostle the others, but none of that is kept.
   Nothing can be recorded or erased, and the cast, lamps and scenery can't be changed. Leaving or
   reloading brings back the stage as it was.
 
-Where the ticket was open:
+## Rules and limits of the playbill and the show
 
 - Puppets can't be moved while a title is up, so the lamps always rise on their first positions. A
   paused show leaves the unrecorded ones free, as the stage does.
@@ -47,7 +58,8 @@ Where the ticket was open:
   filled up since a scene was removed, its Undo says so, and is offered again.
 - If two tabs each keep a twelfth scene at the same moment, all thirteen stay.
 - A damaged scene is left in storage and counted under the playbill's heading, but takes up no
-  place. One whose title and place are damaged comes first, with a blank title.
+  place. A scene's title, place and Seconds are saved together, and if that record is damaged, the
+  scene comes first, with a blank title and blank Seconds.
 
 ## Rules and limits of the stage
 
@@ -163,7 +175,8 @@ and the backstage picture are only tested. The sound is tested only to run witho
   leaves the keys with the performer.
 - If a save has a hand rod beyond the arm's length, the hand stays on it, and the elbow gives way.
 - If the device asks for reduced motion, the stage opens paused.
-- Two amber lamps are turned down, so that the cloth stays amber.
+- Two amber lamps are turned down, so that the cloth stays amber. Amber with leaf is turned down to
+  a soft gold, the leaf most.
 - With the lights down, a slider carries the chosen puppet toward the lamps. N chooses the next
   puppet on stage, except during a take.
 - P does nothing while Pause is disabled.
