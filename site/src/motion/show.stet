@@ -4,7 +4,7 @@ import ../rules/animal { Animal }
 import ../rules/keepsake { recording_of }
 import ../rules/recording { ticks_per_second }
 import ../rules/rods { Rods }
-import ../rules/scene { Scene, running_time }
+import ../rules/scene { Scene, Seconds, running_time }
 import ../rules/troupe { Troupe, interval_ticks }
 import ./theater { Theater }
 
@@ -12,7 +12,7 @@ const title_ticks = 2 * ticks_per_second
 const fade_ticks = ticks_per_second
 const lead_in_ticks = title_ticks + fade_ticks
 
-pub data Act { name: Text, scene: Scene }
+pub data Act { name: Text, scene: Scene, seconds: Seconds? = none }
 
 pub type Show {
   pub readonly acts: List<Act>,
@@ -24,7 +24,7 @@ pub type Show {
 }
   claim @place < @acts.size
   // A scene has two seconds of title and one of rising lamps before it, and one of fading after.
-  claim 0 <= @tick <= 180 + running_time(@theater.troupe) + 60
+  claim 0 <= @tick <= 180 + running_time(@theater.troupe.length(), @acts[@place].seconds) + 60
   // Just its cast is on stage, with its own recordings, and nothing is being recorded.
   claim is_cast_from(@theater.troupe, @acts[@place].scene)
   // The recordings keep in step with the show, and stay at their ends. A Troupe's own claim then
@@ -56,8 +56,13 @@ fn set_in_the_dark(figures: [Figure], scene: Scene) -> Theater {
 
 pub fn Show.scene(self) -> read Scene { @acts[@place].scene }
 
-// How long this act lasts, with its title and its fades.
-fn Show.span(self) -> Int { lead_in_ticks + running_time(@theater.troupe) + fade_ticks }
+// How long this act lasts, between the lamps' rise and their fade.
+pub fn Show.length(self) -> Int {
+  running_time(@theater.troupe.length(), @acts[@place].seconds)
+}
+
+// How long it lasts with its title and its fades.
+fn Show.span(self) -> Int { lead_in_ticks + @length() + fade_ticks }
 
 pub fn Show.is_over(self) -> Bool { @tick == @span() }
 fn Show.is_dark(self) -> Bool { @tick < title_ticks or @is_over() }
@@ -73,9 +78,7 @@ pub fn Show.brightness(self) -> F64 {
 }
 
 // How many ticks of the scene itself have been played.
-pub fn Show.elapsed(self) -> Int {
-  (@tick - lead_in_ticks).clamp(0, running_time(@theater.troupe))
-}
+pub fn Show.elapsed(self) -> Int { (@tick - lead_in_ticks).clamp(0, @length()) }
 
 pub fn Show.play_or_pause(edit self) { @is_playing = not @is_playing }
 
@@ -88,7 +91,7 @@ pub fn Show.steer(edit self, animal: Animal, aim: Rods) {
 pub fn Show.advance(edit self, figures: [Figure]) -> ignorable F64 {
   // It goes on by just one tick, and from a scene's last to the next one's first. It stands still
   // only while it's paused, and once the last scene has ended.
-  spec end = 180 + running_time(old @theater.troupe) + 60
+  spec end = 180 + (old self).length() + 60
   spec next = if old @is_playing { min(old @tick + 1, end) } else { old @tick }
   claim (@place, @tick)
     == if next == end and old @place + 1 < @acts.size {

@@ -8,7 +8,8 @@ const figures = Animal.all.map(cut_figure)
 
 // A scene in which Hare is free, and Fox and Monkey each have so many frames, or no recording.
 type FrameCount = Int where 0 <= it <= 4
-data Sketch { fox: FrameCount, monkey: FrameCount }
+type FewSeconds = Int where 1 <= it <= 6
+data Sketch { fox: FrameCount, monkey: FrameCount, seconds: FewSeconds? }
 type Sketches = List<Sketch> where 1 <= it.size <= 3
 
 fn act_of(sketch: Sketch, number: Int) -> Act {
@@ -20,7 +21,11 @@ fn act_of(sketch: Sketch, number: Int) -> Act {
     performances.push(Performance { animal, recording: Recording(frames) })
   }
 
-  Act { name: "Act {number}", scene: Scene { arrangement: Arrangement { places }, performances } }
+  Act {
+    name: "Act {number}",
+    scene: Scene { arrangement: Arrangement { places }, performances },
+    seconds: sketch.seconds.map(asked => Seconds(asked)),
+  }
 }
 
 // What the audience has at one tick. `light` is in sixtieths.
@@ -49,7 +54,9 @@ fn storyboard(sketches: [Sketch], first: Int) -> List<Still> {
   var stills = List<Still>()
   for number in first..sketches.size {
     sketch = sketches[number]
-    length = if sketch == Sketch { fox: 0, monkey: 0 } {
+    length = if sketch.seconds is some(asked) {
+      60 * asked
+    } else if sketch.fox == 0 and sketch.monkey == 0 {
       300
     } else {
       max(sketch.fox, sketch.monkey)
@@ -86,9 +93,10 @@ test "a show agrees with its storyboard, however it's paused and jostled" (
   }
 }
 
-fn opening_act() -> Act {
+fn opening_act(seconds: Seconds? = none) -> Act {
   Act {
     name: "",
+    seconds,
     scene: Scene { arrangement: Arrangement {}, performances: opening_performances() },
   }
 }
@@ -104,13 +112,65 @@ test "Dragon's limbs fly when Hare goes through it, and its rods follow all 594 
     brawl.advance(figures)
     solo.advance(figures)
     expect_held_by(brawl.theater.pose(:dragon), frames.get(tick) else continue)
-    for number, limb in brawl.theater.pose(:dragon).limbs {
-      furthest =
-        max(furthest, (limb.tip() - solo.theater.pose(:dragon).limbs[number].tip()).length())
-    }
+    furthest = max(furthest, furthest_limb(brawl, solo))
   }
 
   expect furthest > 80.0
+}
+
+test "once its dance is over, Dragon's rods hold the last frame, and its limbs still fly" {
+  last = dragon_dance().frames[593]
+  var solo = Show(figures, [opening_act(seconds: 20)], 0), brawl = copy solo
+  for tick in 1..=24 * 60 {
+    expect not brawl.is_over()
+
+    // Hare waits until 14 s, and goes through Dragon then and again just before 22 s.
+    if [14 * 60, 21 * 60 + 30].has(tick) {
+      brawl.steer(:hare, Rods {
+        ..last,
+        x: if tick == 14 * 60 { last.x - 300 } else { last.x + 300 },
+      })
+    }
+
+    if tick == 20 * 60 { expect furthest_limb(brawl, solo) < 20.0 }
+    brawl.advance(figures)
+    solo.advance(figures)
+    if tick == 8 * 60 {
+      expect_held_by(brawl.theater.pose(:dragon), dragon_dance().frames[300])
+    }
+
+    if tick >= 180 + 593 { expect_held_by(brawl.theater.pose(:dragon), last) }
+    if [14 * 60 + 20, 21 * 60 + 50].has(tick) { expect furthest_limb(brawl, solo) > 40.0 }
+  }
+
+  expect brawl.is_over()
+}
+
+// How far apart a limb of Dragon's is in two shows.
+fn furthest_limb(one: Show, other: Show) -> F64 {
+  var furthest = 0.0
+  for number, limb in one.theater.pose(:dragon).limbs {
+    furthest =
+      max(furthest, (limb.tip() - other.theater.pose(:dragon).limbs[number].tip()).length())
+  }
+
+  furthest
+}
+
+test "Seconds that are too few for Dragon's dance don't cut it short" {
+  var show = Show(figures, [opening_act(seconds: each(1, 9))], 0)
+  for _ in 0..180 { show.advance(figures) }
+  for frame in dragon_dance().frames {
+    expect show.brightness() == 1.0 and show.theater.troupe.puppet(:dragon).rods == frame
+    show.advance(figures)
+  }
+
+  for _ in 0..60 {
+    expect not show.is_over()
+    show.advance(figures)
+  }
+
+  expect show.is_over()
 }
 
 test "the lamps rise on a free puppet where it was kept, however it has been pulled about" {

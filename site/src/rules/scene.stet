@@ -46,18 +46,30 @@ pub fn Scene.hand_out(self, edit saved: List<Performance>) {
   saved.append(@performances.filter(kept => @casts(kept.animal)))
 }
 
-// How many ticks a scene with these puppets lasts, without its title and its fades.
-pub fn running_time(troupe: Troupe) -> Int {
-  claim result == if troupe.length() == 0 { 300 } else { troupe.length() }
+// How long a scene is asked to play.
+pub type Seconds = Int where 1 <= it <= 120
 
-  if troupe.length() > 0 { troupe.length() } else { unrecorded_ticks }
+// How many ticks a scene lasts, without its title and its fades, if its longest recording has
+// `recorded_ticks`.
+pub fn running_time(recorded_ticks: Int, seconds: Seconds?) -> Int {
+  claim if seconds is none {
+    result == if recorded_ticks == 0 { 300 } else { recorded_ticks }
+  }
+
+  claim if seconds is some(asked) { result == max(60 * asked, recorded_ticks) }
+
+  // Whatever is asked for, no recording is cut short.
+  claim result >= recorded_ticks
+
+  if seconds is some(asked) { return max(asked * ticks_per_second, recorded_ticks) }
+  if recorded_ticks == 0 { unrecorded_ticks } else { recorded_ticks }
 }
 
 // What the playbill shows of a scene, which is far smaller than its recordings.
-pub data Glimpse { opening: Arrangement, ticks: Int }
+pub data Glimpse { opening: Arrangement, recorded_ticks: Int }
 
 pub fn Scene.glimpse(self) -> Glimpse {
   troupe = @troupe()
   places = troupe.on_stage().map(animal => Place { animal, rods: troupe.puppet(animal).rods })
-  Glimpse { opening: Arrangement { ..@arrangement, places }, ticks: running_time(troupe) }
+  Glimpse { opening: Arrangement { ..@arrangement, places }, recorded_ticks: troupe.length() }
 }

@@ -17,11 +17,13 @@ test "a scene has its cast's recordings and where the others are led, and nothin
     Place { animal: :monkey, rods: Rods { x: 3 } },
   ]
 
-  expect scene.glimpse() == Glimpse { opening: Arrangement { places, scenery: :sea }, ticks: 2 }
+  expect scene.glimpse()
+    == Glimpse { opening: Arrangement { places, scenery: :sea }, recorded_ticks: 2 }
 }
 
 test "a scene with no recordings lasts five seconds" {
-  expect Scene { arrangement: Arrangement {}, performances: [] }.glimpse().ticks == 300
+  glimpse = Scene { arrangement: Arrangement {}, performances: [] }.glimpse()
+  expect running_time(glimpse.recorded_ticks, none) == 300
 }
 
 test "a saved scene reads back exactly" (scene: Scene) {

@@ -6,7 +6,6 @@ import ../recorder
 import ../rules/animal { Animal }
 import ../rules/optics { is_near_screen }
 import ../rules/recording { max_ticks, ticks_per_second }
-import ../rules/scene { running_time }
 import ../rules/vector { Vector }
 import ../stage
 import ./puppet_panel { DimControls }
@@ -103,7 +102,7 @@ pub view ShowControls() {
 }
 
 fn progress_of(show: Show) -> Text {
-  length = running_time(show.theater.troupe)
+  length = show.length()
   "Scene {show.place + 1} of {show.acts.size}: {seconds(show.elapsed())} of {seconds(length)} s"
 }
 

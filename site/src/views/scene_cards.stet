@@ -8,7 +8,7 @@ import ../paint/screen { ScreenPainter }
 import ../playbill
 import ../rules/keepsake { Arrangement }
 import ../rules/running_order { Entry, Label, max_scenes }
-import ../rules/scene { Scene }
+import ../rules/scene { Scene, running_time }
 import ../scene_dock
 import ../stage
 import ./prompter { seconds }
@@ -62,7 +62,7 @@ view Card(entry: Entry) {
   <div class="scene">
     <div class="picture">
       <Picture opening={glimpse.opening} name={name}/>
-      <span class="length">"{seconds(glimpse.ticks)} s"</span>
+      <span class="length">"{seconds(running_time(glimpse.recorded_ticks, none))} s"</span>
     </div>
     <div class="line">
       <input
