@@ -88,6 +88,12 @@ pub fn keep_scene(tab: BrowserTab, title: Str = "") {
   if not title.is_empty() { tab.type("Title of scene {tab.count(css(".scene"))}", title) }
 }
 
+// `number` is the scene's place on the playbill, from 1.
+pub fn enter_seconds(tab: BrowserTab, number: Int, typed: Str) {
+  tab.type("Seconds for scene {number}", typed)
+  tab.press("enter")
+}
+
 // Each scene's name and length, as in "Scene 2, 5.0 s".
 pub fn playbill_in(tab: BrowserTab) -> List<Text> {
   expect becomes_true(5s, () => tab.is_enabled("Keep scene") or tab.is_visible("Finish"))

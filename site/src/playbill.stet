@@ -7,6 +7,7 @@ import ./recorder { undo_time }
 import ./rules/animal { Animal }
 import ./rules/keepsake { recording_of }
 import ./rules/running_order { Label, fit_title, max_scenes, moved, rank_at_end }
+import ./rules/scene { read_seconds }
 import ./scene_dock { save_label, save_scene, scene_of }
 import ./stage
 import ./trunk
@@ -41,6 +42,22 @@ pub fn keep() {
 pub fn retitle(id: Str, typed: Str) {
   place = place_of(id) else return
   save_label(id, Label { ..scene_dock.entries[place].label, title: fit_title(typed) })
+}
+
+pub fn set_seconds(id: Str, typed: Str) {
+  place = place_of(id) else return
+  glimpse = scene_dock.glimpses.get(id) else return
+  seconds = read_seconds(typed, glimpse.recorded_ticks) catch refusal {
+    reason = match refusal {
+      :not_seconds => "Seconds takes a whole number from 1 to 120, or can be left blank."
+      :too_few(least) => "“{name_of(id)}” needs at least {least} seconds to play its recordings."
+    }
+
+    toasts.show(reason, kind: :warning)
+    return
+  }
+
+  save_label(id, Label { ..scene_dock.entries[place].label, seconds })
 }
 
 pub fn move(id: Str, to: Int) {
@@ -118,6 +135,7 @@ pub fn play_from(first: Size) {
   acts = scene_dock.entries.map(entry => Act {
     name: name_of(entry.id),
     scene: scene_of(entry.id) else panic("a listed scene is missing"),
+    seconds: entry.label.seconds,
   })
 
   house.start_show(acts, first)

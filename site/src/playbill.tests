@@ -1,8 +1,8 @@
 import json
 import test_tabs { BrowserTab, css, role, wait }
 import ./audience {
-  fox_scene, keep_scene, open_first_visit, open_playbill, open_theater, open_two_scenes,
-  playbill_in, saved_in, saved_scene, undo,
+  enter_seconds, fox_scene, keep_scene, open_first_visit, open_playbill, open_theater,
+  open_two_scenes, playbill_in, saved_in, saved_scene, undo,
 }
 
 with test_tabs
@@ -288,4 +288,60 @@ test "if two tabs each keep a twelfth scene at the same moment, both stay, and c
   for button in ["Move Scene 13 earlier", "Keep scene"] { tab.click(button) }
   tab.reload()
   expect playbill_in(tab)[11..] == ["Scene 12, 2.0 s", "Scene 13, 1.2 s"]
+}
+
+test "an entry for Seconds that can't be used is refused with the reason, and works no puppet" {
+  set_time_limit(120s)
+  tab = open_first_visit()
+  tab.click("Put Dragon away")
+  keep_scene(tab)
+  stage_before = tab.stored(:local, "arrangement")
+  enter_seconds(tab, 1, "120")
+  for typed in ["0", "121", "-3", "2.5", "ten"] {
+    for way_out in ["enter", "tab"] {
+      tab.type("Seconds for scene 1", typed)
+      tab.press(way_out)
+      expect tab.is_visible("Seconds takes a whole number from 1 to 120, or can be left blank.")
+      expect playbill_in(tab) == ["Scene 1, 120.0 s"] and tab.value("Seconds for scene 1") == "120"
+      tab.click("Dismiss")
+    }
+  }
+
+  expect tab.stored(:local, "arrangement") == stage_before
+
+  // Nothing is taken until the field is left.
+  tab.type("Seconds for scene 1", "")
+  expect playbill_in(tab) == ["Scene 1, 120.0 s"]
+  tab.press("tab")
+  for _ in 0..2 {
+    expect playbill_in(tab) == ["Scene 1, 5.0 s"] and tab.value("Seconds for scene 1") == ""
+    tab.reload()
+  }
+}
+
+test "Seconds that are too few for a scene's recordings are refused" {
+  set_time_limit(120s)
+  tab = open_first_visit()
+  keep_scene(tab)
+  for typed in ["10", "9"] { enter_seconds(tab, 1, typed) }
+  expect tab.is_visible("“Scene 1” needs at least 10 seconds to play its recordings.")
+  expect playbill_in(tab) == ["Scene 1, 10.0 s"] and tab.value("Seconds for scene 1") == "10"
+}
+
+test "Seconds from one tab and a title from another are both kept, whichever comes first" {
+  set_time_limit(120s)
+  first = open_first_visit()
+  keep_scene(first)
+  second = open_first_visit()
+  expect playbill_in(second) == ["Scene 1, 9.9 s"]
+  order = each("seconds first", "title first", "title while the seconds are half entered")
+  if order == "title first" { second.type("Title of scene 1", "Night") }
+  first.type("Seconds for scene 1", "25")
+  if order == "seconds first" { first.press("enter") }
+  if order != "title first" { second.type("Title of scene 1", "Night") }
+  if order != "seconds first" { first.press("enter") }
+  for tab in [first, second] {
+    tab.reload()
+    expect playbill_in(tab) == ["Night, 25.0 s"]
+  }
 }

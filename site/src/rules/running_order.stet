@@ -1,13 +1,14 @@
-// The scenes' titles and their order. These are kept apart from the scenes, so that changing them
-// can't change what's in one.
+// The scenes' titles, their Seconds and their order. These are kept apart from the scenes, so that
+// changing them can't change what's in one.
 import json { Json }
 import unicode
+import ./scene { Seconds }
 
 pub const max_scenes = 12
 const max_title_length = 40
 
 // Scenes play in the order of their ranks, which needn't be next to each other.
-pub data Label is Json { title: Text = "", rank: Int = 0 }
+pub data Label is Json { title: Text = "", rank: Int = 0, seconds: Seconds? = none }
 
 pub data Entry { key id: Text, label: Label }
 

@@ -1,5 +1,6 @@
 // A scene is the stage as it was kept, with its own copies of its cast's recordings.
 import json { Json }
+import unicode
 import ../leather/scenery { Scenery }
 import ./animal { Animal }
 import ./keepsake { Arrangement, Performance, Place, gather_troupe, places_of, recording_of }
@@ -63,6 +64,22 @@ pub fn running_time(recorded_ticks: Int, seconds: Seconds?) -> Int {
 
   if seconds is some(asked) { return max(asked * ticks_per_second, recorded_ticks) }
   if recorded_ticks == 0 { unrecorded_ticks } else { recorded_ticks }
+}
+
+pub type Refusal = not_seconds | too_few(least: Int)
+
+// Reads what was typed for a scene's Seconds. It's none if that's blank.
+pub fn read_seconds(typed: Str, recorded_ticks: Int) -> Seconds? {
+  // A number that's taken is one that the scene will really last.
+  claim if succeeds and result is some(taken) { running_time(recorded_ticks, taken) == 60 * taken }
+
+  entry = unicode.trim(typed)
+  if entry.is_empty() { return none }
+  number = entry.parse_digits(10) else fail Refusal.not_seconds
+  seconds = Seconds.of(number) else fail Refusal.not_seconds
+  least = recorded_ticks.ceil_div(ticks_per_second)
+  if seconds < least { fail Refusal.too_few(least) }
+  seconds
 }
 
 // What the playbill shows of a scene, which is far smaller than its recordings.

@@ -26,6 +26,21 @@ test "a scene with no recordings lasts five seconds" {
   expect running_time(glimpse.recorded_ticks, none) == 300
 }
 
+test "Seconds is blank, or a whole number from 1 to 120" {
+  for seconds in 1..=120 { expect read_seconds("{seconds}", 0) == Seconds(seconds) }
+  expect read_seconds(" 040 ", 0) == 40
+  for blank in ["", "  ", "\u{a0}"] { expect read_seconds(blank, 594) is none }
+  for typed in ["0", "121", "-3", "2.5", "ten", "1e2", "4 0", "9".repeat(30)] {
+    expect read_seconds(typed, 0) fails Refusal.not_seconds
+  }
+}
+
+test "Seconds must leave time for every frame" {
+  expect read_seconds("9", 594) fails Refusal.too_few(10)
+  expect read_seconds("10", 600) == 10
+  expect read_seconds("10", 601) fails Refusal.too_few(11)
+}
+
 test "a saved scene reads back exactly" (scene: Scene) {
   expect json.decode<Scene>(json.encode(scene)) == scene
 }

@@ -29,10 +29,9 @@ canvas {
   border-radius: 6px;
 }
 
-.length {
+.length, .overrun {
   position: absolute;
   right: 0.4rem;
-  bottom: 0.4rem;
   padding: 0.1rem 0.55rem;
   border-radius: 1rem;
   background: #1d1012dd;
@@ -40,16 +39,20 @@ canvas {
   font-size: 0.8rem;
 }
 
+.length { bottom: 0.4rem; }
+.overrun { top: 0.4rem; }
+
 /* A blank title's stand-in is the scene's name, so it reads like any other. */
-input, input::placeholder {
+.title, .title::placeholder {
   color: #ffe9c4;
   font: 1.05rem var(--font-heading);
   text-overflow: ellipsis;
 }
 
-input:focus::placeholder { opacity: 0.45; }
+.title:focus::placeholder { opacity: 0.45; }
 
 .line { display: flex; align-items: center; gap: 0.25rem; }
-.line input { flex: 1; min-width: 0; }
+.line label { display: flex; flex: 1; align-items: center; gap: 0.5rem; }
+.line input { width: 4rem; }
 
 .cues { display: grid; grid-template-columns: 1fr 1fr; gap: 0.25rem; }

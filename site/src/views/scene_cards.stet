@@ -7,6 +7,7 @@ import ../paint/pens { spare_pen }
 import ../paint/screen { ScreenPainter }
 import ../playbill
 import ../rules/keepsake { Arrangement }
+import ../rules/recording { ticks_per_second }
 import ../rules/running_order { Entry, Label, max_scenes }
 import ../rules/scene { Scene, running_time }
 import ../scene_dock
@@ -58,19 +59,33 @@ view Card(entry: Entry) {
   glimpse = scene_dock.glimpses.get(entry.id) else return
   place = playbill.place_of(entry.id) else return
   name = entry.label.name(place)
+  length = running_time(glimpse.recorded_ticks, entry.label.seconds)
 
   <div class="scene">
     <div class="picture">
       <Picture opening={glimpse.opening} name={name}/>
-      <span class="length">"{seconds(running_time(glimpse.recorded_ticks, none))} s"</span>
+      if entry.label.seconds is some(asked) and asked * ticks_per_second < length {
+        <span class="overrun">"Its recordings need more than {asked} s"</span>
+      }
+      <span class="length">"{seconds(length)} s"</span>
     </div>
+    <input
+      class="title"
+      aria-label="Title of scene {place + 1}"
+      placeholder={Label {}.name(place)}
+      value={entry.label.title}
+      on.input={playbill.retitle(entry.id, value)}
+    />
     <div class="line">
-      <input
-        aria-label="Title of scene {place + 1}"
-        placeholder={Label {}.name(place)}
-        value={entry.label.title}
-        on.input={playbill.retitle(entry.id, value)}
-      />
+      <label>
+        "Seconds"
+        <input
+          aria-label="Seconds for scene {place + 1}"
+          inputmode="numeric"
+          value={entry.label.seconds.map(asked => "{asked}") else ""}
+          on.change={playbill.set_seconds(entry.id, value)}
+        />
+      </label>
       <button
         class="ghost icon small"
         aria-label="Move {name} earlier"
