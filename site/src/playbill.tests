@@ -46,6 +46,29 @@ test "a title stops at 40 characters, and typing one works no puppet" {
   expect playbill_in(tab) == ["Scene 1, 9.9 s"]
 }
 
+test "a long title shows whole on its card, and takes no line break" {
+  set_time_limit(120s)
+  tab = open_playbill([fox_scene(1)])
+  field = "Title of scene 1"
+  one_line = tab.bounding_box(field).height
+  for width in [1280, 360] {
+    tab.resize(width, 800)
+    for title in ["Hare begs the King for help", "W".repeat(40)] {
+      tab.type(field, title)
+      expect tab.value(field) == title and not tab.overflows_horizontally(field)
+      expect not tab.overflows_horizontally(css("html"))
+    }
+
+    // Forty of the widest letter need three lines.
+    expect tab.bounding_box(field).height > 1.8 * one_line
+  }
+
+  tab.type(field, "")
+  tab.paste(field, "Hare\nbegs")
+  for key in ["enter", "shift+enter"] { tab.press(key) }
+  expect playbill_in(tab) == ["Hare begs, 0.1 s"]
+}
+
 test "a double click keeps one scene, and none is kept during a take" {
   tab = open_theater()
   expect playbill_in(tab) == []

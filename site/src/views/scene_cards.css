@@ -12,9 +12,11 @@
 
 .scenes > :global(li) { gap: 0; padding: 0.4rem 0.4rem 0.4rem 0; background: var(--night); }
 
+/* The titles take up the slack, so that cards side by side line up. */
 .scene {
   display: grid;
-  grid-template-columns: minmax(0, 1fr);
+  grid-template: auto 1fr auto auto / minmax(0, 1fr);
+  align-self: stretch;
   gap: 0.35rem;
   width: 100%;
 }
@@ -46,8 +48,9 @@ canvas {
 .title, .title::placeholder {
   color: #ffe9c4;
   font: 1.05rem var(--font-heading);
-  text-overflow: ellipsis;
 }
+
+.title { field-sizing: content; min-height: 0; max-height: none; resize: none; }
 
 .title:focus::placeholder { opacity: 0.45; }
 

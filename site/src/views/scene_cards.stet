@@ -69,13 +69,16 @@ view Card(entry: Entry) {
       }
       <span class="length">"{seconds(length)} s"</span>
     </div>
-    <input
+    // An input can't wrap, but a title is still just one line of text.
+    <textarea
       class="title"
+      rows="1"
       aria-label="Title of scene {place + 1}"
       placeholder={Label {}.name(place)}
       value={entry.label.title}
+      on.keydown={if event.key == "Enter" { event.prevent_default() }}
       on.input={playbill.retitle(entry.id, value)}
-    />
+    ></textarea>
     <div class="line">
       <label>
         "Seconds"
