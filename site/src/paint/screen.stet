@@ -7,7 +7,7 @@ import ../leather/scenery { Scenery }
 import ../motion/grips { hand_radius }
 import ../motion/pose { Pose }
 import ../motion/theater { Theater }
-import ../rules/lamps { Lamp, LampName, Lamps }
+import ../rules/lamps { Glass, Lamp, LampName, Lamps }
 import ../rules/optics { screen_width }
 import ../rules/shadows { Shadow }
 import ../rules/vector { Vector }
@@ -57,8 +57,8 @@ pub fn ScreenPainter.paint(edit self, theater: Theater, scenery: Scenery, bright
   if replace(edit @scenery_on_cloth, scenery) != scenery { paint_cloth(@cloth, scenery) }
   @pen.fill_style = "rgb(20 13 16)"
   @pen.fill_rect(0, 0, width, height)
-  @pen.global_alpha = brightness * wick_of(theater.lamps)
   for name in LampName.all {
+    @pen.global_alpha = brightness * wick_of(theater.lamps, name)
     if theater.lamps.named(name).is_lit { @add_light(name, theater) }
   }
 
@@ -66,11 +66,19 @@ pub fn ScreenPainter.paint(edit self, theater: Theater, scenery: Scenery, bright
   @pen.draw_image(@cloth.canvas, 0, 0)
 }
 
-// Two amber lamps give more red and green than a canvas can show, which leaves lemon yellow. So
-// both are turned down.
-fn wick_of(lamps: Lamps) -> F64 {
-  are_both_amber = [lamps.brass, lamps.silver].all(lamp => lamp.is_lit and lamp.glass == :amber)
-  if are_both_amber { 0.56 } else { 1.0 }
+// How far a lamp is turned up, from 0 to 1.
+fn wick_of(lamps: Lamps, name: LampName) -> F64 {
+  other = if name == :brass { lamps.silver } else { lamps.brass }
+  if other.is_lit { wick_beside(lamps.named(name).glass, other.glass) } else { 1.0 }
+}
+
+// Amber with amber or leaf gives more red and green than a canvas can show, which leaves lemon
+// yellow. So both are turned down, and leaf the most, since gold has less green than red.
+table wick_beside(own: Glass, other: Glass) -> F64 {
+  :amber | :amber => 0.56
+  :amber | :leaf  => 0.85
+  :leaf  | :amber => 0.4
+  _      | _      => 1.0
 }
 
 fn ScreenPainter.add_light(edit self, name: LampName, theater: Theater) {

@@ -130,3 +130,28 @@ test "two amber lamps leave the cloth amber, and no darker than one does" {
     expect 55 < color.g * 100 / color.r < 75
   }
 }
+
+test "amber with leaf leaves the cloth a soft gold, and either alone is as bright as ever" {
+  set_time_limit(120s)
+  (amber, leaf) = each(("Brass lamp", "Silver lamp"), ("Silver lamp", "Brass lamp"))
+  tab = open_theater()
+  for button in ["Put Dragon away", "{amber}: amber glass", "{leaf}: leaf glass"] {
+    tab.click(button)
+  }
+
+  wait(0.4s)
+  expect 200 < red_at(tab, 0, 0) < 250
+  for x in [-700, -350, 0, 700] {
+    color = color_on_cloth(tab, x, 0)
+
+    // Gold lies between amber, with two thirds as much green as red, and lemon.
+    expect 72 < color.g * 100 / color.r < 88
+  }
+
+  tab.click(amber)
+  wait(0.4s)
+  expect color_on_cloth(tab, 0, 0).g > 130
+  for button in [amber, leaf] { tab.click(button) }
+  wait(0.4s)
+  expect red_at(tab, 0, 0) > 225
+}
