@@ -30,6 +30,12 @@ pub view Help(on.close) {
           "A slip can be undone for ten seconds, and F8 takes the keys to Undo."
         </p>
         <p>
+          <strong>"Give it time. "</strong>
+          "Enter from 1 to 120 in a scene’s Seconds, to read a page aloud or act a part by hand. "
+          "Its recordings play once, to their ends, and then hold still. "
+          "Left blank, it lasts as long as they do, or five seconds if it has none."
+        </p>
+        <p>
           <strong>"Play the show. "</strong>
           "Play show runs each scene once, after a title to read aloud, and Play from here starts partway. "
           "You can join in with any unrecorded puppet, and none of that is kept. "
