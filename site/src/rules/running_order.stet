@@ -52,7 +52,9 @@ pub fn moved(entries: [Entry], from: Size, to: Size) -> List<Entry> {
 
 // An emoji or an accented letter is one character, however it's spelled. A line break that's
 // pasted in becomes a space.
-pub fn fit_title(typed: Str) -> Text { unicode.first_graphemes(typed.replace("\n", " "), max_title_length) }
+pub fn fit_title(typed: Str) -> Text {
+  unicode.first_graphemes(typed.replace("\n", " "), max_title_length)
+}
 
 // What a scene is called, if it has this many before it.
 pub fn Label.name(self, place: Int) -> Text {
