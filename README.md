@@ -56,7 +56,8 @@ experimental, and it has only been tried in Chromium.
   once, and brings back the rest of the stage when the take ends.
 - Replacing can't be undone once that scene has been replaced again or removed. If the playbill has
   filled up since a scene was removed, its Undo says so, and is offered again.
-- If two tabs each keep a twelfth scene at the same moment, all thirteen stay.
+- If two tabs each keep a twelfth scene at the same moment, all thirteen stay. If they change one
+  scene's title, place or Seconds at the same moment, the later change wins.
 - A damaged scene is left in storage and counted under the playbill's heading, but takes up no
   place. A scene's title, place and Seconds are saved together, and if that record is damaged, the
   scene comes first, with a blank title and blank Seconds.
@@ -131,7 +132,7 @@ experimental, and it has only been tried in Chromium.
   Putting it on stage gives its cast just its recordings, and leaves everyone else's saved ones. The
   running order lists each scene once, whatever has become of the titles and places.
 - *Checked by the compiler:* Only Keep scene, Remove, Replace and the last two's Undo call the code
-  that saves a scene. Titling and moving don't.
+  that saves a scene. Titling, moving and setting Seconds don't.
 - *Only tested:* Where a scene's unrecorded puppets stand. That those buttons save the right scene,
   and that it reads back frame for frame, with twelve of the longest too. Moving, the limit of
   twelve, Undo, two tabs, damage and full storage.
@@ -142,11 +143,23 @@ experimental, and it has only been tried in Chromium.
 
 - *Proved:* It starts at the scene that it's given. Unless it's paused, each tick takes it one tick
   on, and from the end of a scene to the start of the next, until the last has ended. A scene has
-  three seconds before its recordings and one after. Just its cast is on stage, with its own
-  recordings, whose rods are exactly at each frame in turn and then hold their last.
+  three seconds before its length and one after. Just its cast is on stage, with its own
+  recordings, whose rods are exactly at each frame in turn and then hold their last. Whatever its
+  Seconds, its time isn't up before they've ended.
 - *Only tested:* The titles, the fades and the first positions, against a model that writes out
   every tick. That the playbill hands the show the right scenes, and that the screen paints them. A
   slow device runs several ticks for each picture.
+
+**In a show, a scene lasts just as long as its card says. With blank Seconds, it lasts until its
+longest recording ends, or five seconds if it has none.**
+
+- *Proved:* The length that a show gives a scene is the one that's worked out for its card, from the
+  same scene and Seconds. That's its Seconds or its longest recording, whichever is longer, or five
+  seconds if it has neither. A number that's accepted is one that the scene then lasts exactly.
+- *Only tested:* Which entries are accepted. That the card and the progress line print that length,
+  and that the playbill hands the show each scene's own Seconds. That the number outlasts a reload,
+  moving, replacing, Undo and another tab's title, and that playbills from before it still open.
+  That a puppet can be jostled once its recording has ended.
 
 **Playing a show changes neither the playbill, the stage nor any puppet's own recording.**
 

@@ -41,6 +41,18 @@ spec fn is_cast_from(troupe: Troupe, scene: Scene) -> Bool {
   }
 }
 
+// A scene lasts just as long as its card says, which is worked out from its glimpse.
+pub proof fn lasts_as_billed(show: Show) {
+  spec act = show.acts[show.place]
+  claim show.length() == running_time(act.scene.glimpse().recorded_ticks, act.seconds)
+}
+
+// However few its Seconds, a scene's time isn't up before its recordings are at their last frames.
+pub proof fn cuts_nothing_short(show: Show) {
+  spec troupe = show.theater.troupe
+  claim if show.elapsed() == show.length() { troupe.tick == troupe.length() - 1 }
+}
+
 pub fn Show.new(figures: [Figure], take acts: List<Act>, first: Size) -> Show {
   require first < acts.size
 
