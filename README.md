@@ -80,48 +80,58 @@ experimental, and it has only been tried in Chromium.
 
 ## The rules
 
+Each rule says which part of it is proved. Three limits apply to them all:
+
+- **The proofs cover the working out, and seldom the page around it.** Unless a rule says otherwise,
+  it's only tested that a control hands over the right puppet, scene or number, and that the answer
+  is shown, saved and read back.
+- **Times are proved in ticks,** the steps of the theater's clock. A recording has one frame for
+  each. It's only tested that there are 60 a second. The clock waits while the tab is hidden, and
+  runs slow on a device that paints fewer than four pictures a second, so a scene then takes longer.
+- **The proofs say nothing of code that stops with an error.** Those about painting and the page's
+  state also rest on Stet's experimental model of a page.
+
 **A shadow's size and blur follow from its lamp, its puppet and the screen.**
 
 - *Proved:* Both obey similar triangles, and a flame, a point on the stage and its shadow lie on one
   line, all to within rounding. Moving toward a lamp always makes a shadow larger and softer. It's
-  from one to nine times its puppet's size, with up to 160 mm of blur. The painter hands just that
-  size and blur to `stamp`, which draws the shadow.
-- *Only tested:* What `stamp` draws, and the shape and the place that it's given, since a claim
-  can't name a canvas's calls. Sampled pixels are compared with a model that traces rays, for each
-  animal under both lamps, and up to the largest size and blur for each lamp. The model shares the
-  page's figures and poses. It allows for Chromium, which rounds a blur to whole pixels.
+  from one to nine times its puppet's size, with up to 160 mm of blur. The code that draws a shadow
+  is given just that size and blur.
+- *Only tested:* What's then drawn, including its shape and its place. Sampled pixels are compared
+  with a model that traces rays, for each animal under both lamps, and up to the largest size and
+  blur for each lamp. The model shares the page's figures and poses. It allows for Chromium, which
+  rounds a blur to whole pixels.
 
 **Every lit lamp casts exactly one shadow per puppet.** It may fall past the edge of the screen.
 
-- *Proved:* The list of shadows has one for each lit lamp and each puppet on stage, made from those
-  two's own positions, and no others. Each time that the screen is painted, each lit lamp's light is
-  added once, and each of its shadows is stamped once.
+- *Proved:* One shadow is worked out for each lit lamp and each puppet on stage, from the positions
+  of those two, and there are no others. Each picture of the screen adds each lit lamp's light once,
+  and sends each of its shadows to be drawn once.
 - *Only tested:* That they then show on the canvas, by the same model, with all six puppets at once
   too.
 
 **A recording keeps its rod positions, however the limbs are knocked.**
 
-- *Proved of recording:* After the count-in, each tick adds the rods just as they are, until there
-  are 1,800 frames, and finishing keeps those frames. Nothing that a `Troupe` does changes a
-  recording, except replacing or erasing it.
+- *Proved of recording:* After the count-in, each tick adds the rods just as they are, up to 1,800
+  frames, and finishing keeps those frames. Playing, pausing, steering and knocks change no
+  recording.
 - *Proved of playback:* The rods are exactly at the recorded frame, and no frame is skipped, even
   while another puppet is being recorded. Between plays they glide toward the start. After each
   tick, every figure is posed from its own rods. A knock changes only how fast limbs spin.
-- *Proved of saving:* Putting one puppet's recording in the saved list, or taking it out, leaves the
-  others, and no recording goes but the one that the caller names. Each puppet gets its own from
-  that list, on stage or in the basket.
+- *Proved of the saved list:* Adding or removing one puppet's recording leaves the others, and
+  removes no recording but the one that's named. When the list is loaded, each puppet gets its own,
+  on stage or in the basket.
 - *Checked by the compiler, for the whole page:* Only finishing, Erase, Put on stage, Undo and
   loading the stage can call the code that replaces, erases or saves a puppet's own recording. The
-  only other code that stores a text is what saves the stage. Only the buttons under the screen and
-  the keys can start a recording, and only they and putting a puppet away can cancel one. Only the
-  clock runs a tick.
-- *Only tested:* That a posed figure's shoulder and hand lie on those rods, for all six animals,
-  under generated shakes and knocks, and through a recorded brawl. That there are 60 ticks a second.
-  That the right frames reach the browser's storage and read back the same, and that saving the
-  stage leaves them alone. That Erase and Undo name the right recording to give up, and that Undo is
-  offered for each one that goes.
-- *Not checked:* That the stage is loaded only at the start, by Put on stage and by its Undo. Code
-  in stage.stet could also put an older copy of the whole troupe in its place.
+  only other code that puts anything in local storage saves the stage. Only the buttons under the
+  screen and the keys can start a recording, and only they and putting a puppet away can cancel one.
+  Only the clock runs a tick.
+- *Only tested:* That a figure's shoulder and hand lie on its rods, for all six animals, under
+  generated shakes and knocks, and through a recorded brawl. That saving the stage leaves the
+  recordings alone. That Erase and Undo give up the right recording, and that Undo is offered for
+  each one that goes. Pressing two Undos, the older first, can still lose one (see REVIEWS.md).
+- *Not checked:* That the stage is loaded only at the start, by Put on stage and by its Undo, and
+  that nothing else puts an older copy of the puppets and their recordings in its place.
 - *Checked at run time:* A saved recording that's out of range or unreadable is left out, and the
   others are kept. If that leaves none, Dragon gets its dance back. Damaged places, lamps or scenery
   each give way to the opening scene's.
@@ -129,48 +139,47 @@ experimental, and it has only been tried in Chromium.
 **A kept scene's contents change only when it's replaced.**
 
 - *Proved:* A new scene has just the puppets on stage, their recordings, the lamps and the scenery.
-  Putting it on stage gives its cast just its recordings, and leaves everyone else's saved ones. The
-  running order lists each scene once, whatever has become of the titles and places.
-- *Checked by the compiler:* Only Keep scene, Remove, Replace and the last two's Undo call the code
-  that saves a scene. Titling, moving and setting Seconds don't.
-- *Only tested:* Where a scene's unrecorded puppets stand. That those buttons save the right scene,
-  and that it reads back frame for frame, with twelve of the longest too. Moving, the limit of
-  twelve, Undo, two tabs, damage and full storage.
-- *Not checked:* That no other code writes the playbill's files, since a claim can't name the task
-  of Stet's that does.
+  Handing out a scene's recordings gives its cast just those, and leaves everyone else's. Sorting
+  scenes into their order neither drops nor repeats one, even if its title and place are lost.
+- *Checked by the compiler:* Only Keep scene, Remove, Replace and the Undo of those last two call
+  the code that saves a scene. Titling, moving and setting Seconds don't.
+- *Only tested:* That Put on stage hands out the recordings in that way, and that the playbill lists
+  every saved scene. Where a scene's unrecorded puppets stand. That a scene reads back frame for
+  frame, with twelve of the longest too. Moving, the limit of twelve, Undo, two tabs, damage and
+  full storage.
+- *Not checked:* That no other code writes to the saved playbill.
 
 **A show plays each scene once, in order, with every recorded rod where it was recorded.**
 
-- *Proved:* It starts at the scene that it's given. Unless it's paused, each tick takes it one tick
-  on, and from the end of a scene to the start of the next, until the last has ended. A scene has
-  three seconds before its length and one after. Just its cast is on stage, with its own
-  recordings, whose rods are exactly at each frame in turn and then hold their last. Whatever its
-  Seconds, its time isn't up before they've ended.
-- *Only tested:* The titles, the fades and the first positions, against a model that writes out
-  every tick. That the playbill hands the show the right scenes, and that the screen paints them. A
-  slow device runs several ticks for each picture.
+- *Proved:* A show starts at the scene that it's given, and goes through the rest in order, a tick
+  at a time, unless it's paused. Each scene gets three seconds for its title and the lamps' rise,
+  then its own length, and then one second for the fade. Just its cast is on stage, with its own
+  recordings. Their rods are exactly at each frame in turn, and then hold the last. No number in
+  Seconds cuts a recording short.
+- *Only tested:* That Play show and Play from here give it the right scenes and the right start. The
+  titles, the fades and the first positions, against a model that writes out every tick.
 
 **In a show, a scene lasts just as long as its card says. With blank Seconds, it lasts until its
 longest recording ends, or five seconds if it has none.**
 
-- *Proved:* The length that a show gives a scene is the one that's worked out for its card, from the
-  same scene and Seconds. That's its Seconds or its longest recording, whichever is longer, or five
-  seconds if it has neither. A number that's accepted is one that the scene then lasts exactly.
-- *Only tested:* Which entries are accepted. That the card and the progress line print that length,
-  and that the playbill hands the show each scene's own Seconds. That the number outlasts a reload,
-  moving, replacing, Undo and another tab's title, and that playbills from before it still open.
-  That a puppet can be jostled once its recording has ended.
+- *Proved:* A show gives a scene the same length that's worked out for its card. That's its Seconds
+  or its longest recording, whichever is longer, or five seconds if it has neither.
+- *Only tested:* That Seconds takes the number that you type, and refuses one that's too small for
+  that scene's recordings. That the card and the progress line print the length. That the number
+  outlasts a reload, moving, replacing, Undo and another tab's title, and that playbills from before
+  it still open. That a puppet can be jostled once its recording has ended.
 
 **Playing a show changes neither the playbill, the stage nor any puppet's own recording.**
 
-- *Proved:* A show changes none of its copies of the scenes. While one is on, steering, pausing and
-  the clock never reach the stage.
-- *Only tested:* That R does nothing then, that catching a puppet doesn't choose it on the stage,
-  and that the controls for recording, the cast, the lamps and the scenery are gone.
+- *Proved:* A show plays its own copies of the scenes, and changes none of them. While one is on,
+  the stage's own steering, Pause and clock are never used.
+- *Only tested:* That starting, playing and leaving a show otherwise leave the playbill, the stage
+  and the recordings as they were. That R does nothing then, that catching a puppet doesn't choose
+  it on the stage, and that the controls for recording, the cast, the lamps and the scenery are
+  gone.
 
-The proofs say nothing of a call that panics, and those of the painter and of the page's state rest
-on Stet's experimental model of a page. The swinging, where and how hard knocks land, the controls
-and the backstage picture are only tested. The sound is tested only to run without an error.
+The swinging, where and how hard knocks land, the controls and the backstage picture are only
+tested. The sound is tested only to run without an error.
 
 ## Other things that you'll notice
 
