@@ -63,3 +63,53 @@ those jobs aren't proved. I didn't run the tests against them.
 - A show runs at double speed, or always starts at the first scene.
 - Starting a show erases a scene's title, and leaving it changes the stage's scenery.
 - The playbill leaves out a scene whose title record is lost.
+
+## 2027-01-08, a second look, at c277cec
+
+I looked where the first review didn't: at the stage's own controls, the keys and the focus, and the
+device. In Chromium I tried phones on their sides, two fingers, drags that end off the canvas, keys
+after each kind of control, titles typed by an input method, plain HTTP, blocked storage, a damaged
+lamp, a killed browser, a restarted graphics process, and 45 shows in a row. Shadows of up to nine
+times their size matched between the software canvas and an emulated GPU. Nothing panicked. The two
+bugs above still stand, since the code hasn't changed.
+
+### Bugs
+
+**3. After choosing scenery, the keys stop working the puppets, and P changes the scenery.**
+
+- *Input:* On a first visit, click the Scenery list and choose High seas. Press R, P, Left and Up.
+- *Right answer:* R starts a take and P pauses, as Help says. The list is closed, and nobody is
+  typing. They do work while a button or a lamp's switch has the focus.
+- *What it did:* R did nothing, and Hare didn't move. P changed the scenery to Palace, and the
+  arrows changed it again. It lasts until the focus is moved, and nothing says so.
+- *It can cost a take:* Press R, change the scenery during the take, and press R to finish. The take
+  runs on. Escape, the one key that still works, throws it away with no Undo.
+
+**4. If the browser resets its graphics, the screen stays black under two lit lamps.** A browser
+does that when its graphics process or driver restarts. It's rare, and nothing saved is lost.
+
+- *Input:* Start Chromium with `--use-angle=swiftshader --enable-unsafe-swiftshader
+  --ignore-gpu-blocklist --enable-gpu-rasterization`, and keep a scene. Send the DevTools command
+  `Browser.crashGpuProcess`. The screen's canvas gets `contextlost`, and then `contextrestored`.
+- *Right answer:* The picture comes back, as the one backstage does, since SPEC.md says that every
+  lit lamp casts a shadow of each puppet.
+- *What it did:* It showed only Hare's ring on black, with no notice. The basket's portraits and the
+  scene's picture were blank. The screen stayed black after a lamp was switched off and on, and a
+  show played in the dark. Moving the brass lamp turned it lemon yellow, with no scenery. A reload
+  mends it.
+
+### For the owner to decide
+
+- **A phone on its side can leave someone stranded on the screen.** At 844 × 390 or 800 × 360, with
+  the lights up, the screen is taller than the window, and swiping on it never scrolls. Put on stage
+  scrolls to where it fills the window, with none of the page's own buttons in view. To scroll away,
+  a finger has to find the 20-pixel strip at either side.
+- **Should a canceled take have an Undo?** Cancel appears where the end of the Record button was. I
+  clicked on the name in "Record Elephant", acted by the keys, and clicked again without moving the
+  mouse. The take was gone, with no notice. Escape in a scene's Seconds field cancels a take too.
+- **While one finger holds a puppet, another can't press a button.** So a parent can't press Pause
+  or Finish while a child is acting, though the slider toward the lamps does work. Chromium sends no
+  click for a second finger.
+- **A killed browser loses a finished take,** as README.md warns. One that was made 20 seconds before
+  was gone from its puppet, though a scene that was kept just after it was still on the playbill.
+- **The letter keys go by the letter, and not by the key.** With a Russian layout, R does nothing.
