@@ -117,9 +117,9 @@ pub fn open_two_scenes() -> BrowserTab {
   tab
 }
 
-// Presses the Undo that goes with a notice.
+// Presses the Undo that goes with a notice. Of two alike, it's the one that has been up longer.
 pub fn undo(tab: BrowserTab, notice: Str) {
-  place = tab.texts(css(".toast")).find_where(text => text.starts_with(notice))
+  place = tab.texts(css(".toast")).find_last_where(text => text.starts_with(notice))
     else panic("there's no such notice")
   tab.press_in(css(".toast:nth-child({place + 1}) button", text: "Undo"), "enter")
 }
@@ -153,4 +153,16 @@ pub fn fox_scene(tenths: Int) -> Scene {
 pub fn saved_in(tab: BrowserTab) -> List<Performance> {
   text = tab.stored(:local, "performances") else panic("nothing is saved")
   json.decode<List<Performance>>(text).sorted_by(kept => Int(kept.animal))
+}
+
+// The take's first frame is the count-in's last tick, so it's one tick longer than `time`.
+pub fn record(tab: BrowserTab, name: Str, time: Duration) {
+  for button in [name, "Record {name}"] { tab.click(button) }
+  wait(3s + time)
+  tab.click("Finish")
+}
+
+pub fn saved_lengths(tab: BrowserTab) -> List<Text> {
+  saved_in(tab)
+    .map(kept => "{kept.animal.title} {(F64(kept.recording.frames.size) / 60.0).to_fixed(1)}")
 }

@@ -2,7 +2,7 @@ import json
 import test_tabs { BrowserTab, css, role, wait }
 import ./audience {
   enter_seconds, fox_scene, keep_scene, open_first_visit, open_playbill, open_theater,
-  open_two_scenes, playbill_in, saved_in, saved_scene, undo,
+  open_two_scenes, playbill_in, record, saved_in, saved_lengths, saved_scene, undo,
 }
 
 with test_tabs
@@ -235,18 +235,6 @@ test "two tabs that take turns at the playbill keep each other's work" {
     tab.reload()
     expect playbill_in(tab) == ["Scene 1, 0.3 s", "Scene 2, 0.2 s", "A, 9.9 s", "Scene 4, 5.0 s"]
   }
-}
-
-// The take's first frame is the count-in's last tick, so it's one tick longer than `time`.
-fn record(tab: BrowserTab, name: Str, time: Duration) {
-  for button in [name, "Record {name}"] { tab.click(button) }
-  wait(3s + time)
-  tab.click("Finish")
-}
-
-fn saved_lengths(tab: BrowserTab) -> List<Text> {
-  saved_in(tab)
-    .map(kept => "{kept.animal.title} {(F64(kept.recording.frames.size) / 60.0).to_fixed(1)}")
 }
 
 test "a scene that's put on stage gives its cast their recordings, and Undo gives back the rest" {
