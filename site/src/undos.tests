@@ -1,7 +1,14 @@
+import json
+import random
 import test_tabs { BrowserTab, css }
 import ./audience {
-  keep_scene, open_first_visit, playbill_in, record, saved_in, saved_lengths, undo,
+  fox_scene, keep_scene, open_first_visit, open_playbill, playbill_in, record, saved_in,
+  saved_lengths, saved_scene, undo,
 }
+import ./rules/keepsake { Arrangement, Performance, Place }
+import ./rules/recording { Recording }
+import ./rules/rods { Rods }
+import ./rules/scene { Scene }
 
 with test_tabs
 
@@ -111,4 +118,64 @@ test "once the later notice has gone, the older Undo acts, and leaves the newer 
   undo(tab, "“A” was put on stage.")
   expect tab.value("Scenery") == "palace" and saved_lengths(tab) == ["Dragon 2.0"]
   expect tab.is_visible("Dragon has a newer recording, so that one stays.")
+}
+
+// Every kind of change that has an Undo, on few enough things that they often meet.
+table Deed    | puppet: Str | button: Str {
+  record_fox  | "Fox"       | "Record Fox"
+  erase_fox   | "Fox"       | "Erase Fox’s recording"
+  erase_hare  | "Hare"      | "Erase Hare’s recording"
+  stage_first | ""          | "Put Scene 1 on stage"
+  stage_last  | ""          | "Put Scene 2 on stage"
+  replace     | ""          | "Replace Scene 1 by the stage"
+  remove      | ""          | "Remove Scene 1"
+}
+
+// A take has an Undo only if it replaces another, and three would outlast the first notice.
+fn do_if_undoable(tab: BrowserTab, deed: Deed, edit takes: Int) {
+  if not deed.puppet.is_empty() { tab.press_in(deed.puppet, "enter") }
+  if deed != :record_fox {
+    if tab.count(deed.button) > 0 { tab.press_in(deed.button, "enter") }
+  } else if takes < 2 and tab.count("Erase Fox’s recording") > 0 {
+    record(tab, "Fox", 0.25s)
+    takes += 1
+  }
+}
+
+test "in whatever order the Undos are pressed, every take and scene comes back" {
+  set_time_limit(240s)
+
+  // Each run takes seconds, so there are fewer than a test with parameters would have.
+  var dice = random.new(each(1..=16))
+  own = [
+    Performance { animal: :fox, recording: Recording([Rods { x: 7 }]) },
+    Performance { animal: :hare, recording: Recording([Rods { x: 8 }]) },
+  ]
+
+  unrecorded = Arrangement { places: own.map(kept => Place { animal: kept.animal }) }
+  scenes = [fox_scene(1), Scene { arrangement: unrecorded, performances: [] }]
+  tab = open_playbill(scenes)
+  tab.store(:local, "performances", json.encode(own))
+  tab.store(:local, "arrangement", json.encode(Arrangement { ..unrecorded, scenery: :sea }))
+  tab.reload()
+  tab.set_frame_rate(4)
+
+  var takes = 0
+  for _ in 0..6 {
+    do_if_undoable(tab, Deed.all[dice.below(Deed.all.size)], edit takes)
+  }
+
+  // Five presses are drawn. The rest go to the longest on offer, which gets round to them all.
+  for turn in 0..30 {
+    notices = tab.texts(css(".toast"))
+    places = List.filled_by(notices.size, at => at).filter(at => notices[at].contains(" Undo "))
+    if places.is_empty() { break }
+    pick = if turn < 5 { dice.below(places.size) } else { places.size - 1 }
+    tab.press_in(css(".toast:nth-child({places[pick] + 1}) button", showing: "Undo"), "enter")
+  }
+
+  expect offers_in(tab) == [] and saved_in(tab) == own
+  expect saved_scene(tab, 0) == scenes[0] and saved_scene(tab, 1) == scenes[1]
+  expect tab.texts(css(".on-stage")) == ["Fox recorded", "Hare recorded"]
+  expect tab.value("Scenery") == "sea"
 }
