@@ -54,7 +54,12 @@ experimental, and it has only been tried in Chromium.
 - An Undo that's still on offer during a show acts on the stage or the playbill behind it.
 - Undoing Put on stage leaves any newer recording. During a take, it saves the old recordings at
   once, and brings back the rest of the stage when the take ends.
-- Replacing can't be undone once that scene has been replaced again or removed. If the playbill has
+- **Undos of one thing go newest first.** While a later change to the same puppet's recording, the
+  same scene or the stage still has its Undo on offer, the older Undo changes nothing, says what to
+  undo first, and is offered again for ten seconds. Undos of unrelated things work in any order. Put
+  on stage counts as a change to the stage, and to just those recordings that it alters.
+- Once a later notice has gone, the older Undo goes ahead, and leaves any newer recording or scene.
+  So replacing can't be undone once the scene's next Replace or Remove can't be. If the playbill has
   filled up since a scene was removed, its Undo says so, and is offered again.
 - If two tabs each keep a twelfth scene at the same moment, all thirteen stay. If they change one
   scene's title, place or Seconds at the same moment, the later change wins.
@@ -129,7 +134,7 @@ Each rule says which part of it is proved. Three limits apply to them all:
 - *Only tested:* That a figure's shoulder and hand lie on its rods, for all six animals, under
   generated shakes and knocks, and through a recorded brawl. That saving the stage leaves the
   recordings alone. That Erase and Undo give up the right recording, and that Undo is offered for
-  each one that goes. Pressing two Undos, the older first, can still lose one (see REVIEWS.md).
+  each one that goes.
 - *Not checked:* That the stage is loaded only at the start, by Put on stage and by its Undo, and
   that nothing else puts an older copy of the puppets and their recordings in its place.
 - *Checked at run time:* A saved recording that's out of range or unreadable is left out, and the
@@ -148,6 +153,16 @@ Each rule says which part of it is proved. Three limits apply to them all:
   frame, with twelve of the longest too. Moving, the limit of twelve, Undo, two tabs, damage and
   full storage.
 - *Not checked:* That no other code writes to the saved playbill.
+
+**No order of pressing Undos loses a take or a scene that pressing them newest first would bring
+back.**
+
+- *Proved:* Given the Undos on offer and what each would change, one is told to wait just when a
+  later one would change some of the same, and it's told of such a one.
+- *Checked by the compiler:* Only the code that asks that question shows a notice with a button.
+- *Only tested:* That the list of offers is right, that each names all that it changes, and that one
+  which has to wait does nothing. That everything comes back after drawn changes, with their Undos
+  pressed in drawn orders. That Undo spares a newer recording or scene from another tab.
 
 **A show plays each scene once, in order, with every recorded rod where it was recorded.**
 

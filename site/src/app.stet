@@ -12,6 +12,7 @@ import ./rules/troupe { Troupe }
 import ./scene_dock
 import ./stage
 import ./trunk
+import ./undos
 import ./views/backstage { Backstage }
 import ./views/basket { Basket }
 import ./views/marquee { Marquee }
@@ -85,6 +86,9 @@ claim never uses stage.put_away except [basket.Tile]
 claim never uses recorder.finish except [recorder.start_or_finish, recorder.finish_when_full]
 claim never uses recorder.erase except [prompter.Playback]
 claim never uses recorder.offer_undo except [recorder.finish, recorder.erase]
+
+// No Undo is offered but by the code that keeps them in order.
+claim never uses toasts.show_with_button except [undos.asks_to_undo]
 
 // Only a puppet's own button in the basket can take the keys from a performer.
 claim never uses stage.choose except [basket.Tile, hands.catch_hold]

@@ -119,9 +119,17 @@ pub fn open_two_scenes() -> BrowserTab {
 
 // Presses the Undo that goes with a notice. Of two alike, it's the one that has been up longer.
 pub fn undo(tab: BrowserTab, notice: Str) {
+  tab.press_in(css("{toast_of(tab, notice)} button", text: "Undo"), "enter")
+}
+
+pub fn dismiss(tab: BrowserTab, notice: Str) {
+  tab.press_in(css("{toast_of(tab, notice)} [aria-label=Dismiss]"), "enter")
+}
+
+fn toast_of(tab: BrowserTab, notice: Str) -> Text {
   place = tab.texts(css(".toast")).find_last_where(text => text.starts_with(notice))
     else panic("there's no such notice")
-  tab.press_in(css(".toast:nth-child({place + 1}) button", text: "Undo"), "enter")
+  ".toast:nth-child({place + 1})"
 }
 
 // Opens a playbill that was saved on an earlier evening. Its scenes' ids are their places.

@@ -3,14 +3,16 @@ import page
 import widgets/toasts
 import ./house
 import ./motion/show { Act }
-import ./recorder { undo_time }
+import ./recorder
 import ./rules/animal { Animal }
 import ./rules/keepsake { recording_of }
+import ./rules/offers { Thing }
 import ./rules/running_order { Label, fit_title, max_scenes, moved, rank_at_end }
 import ./rules/scene { read_seconds }
 import ./scene_dock { save_label, save_scene, scene_of }
 import ./stage
 import ./trunk
+import ./undos { asks_to_undo }
 
 // During a take, scenes can't be kept, replaced, put on stage or played.
 pub live is_stage_free = not scene_dock.is_loading and recorder.performer is none
@@ -77,13 +79,11 @@ pub action remove(id: Text) {
   name = name_of(id)
   save_scene(id, none)
   save_label(id, none)
-  if not await asks_to_undo("“{name}” was removed.") { return }
-  while @is_full {
-    if not await asks_to_undo(
-      "The playbill holds twelve scenes. Remove one to get “{name}” back."
-    ) {
-      return
-    }
+  var notice = "“{name}” was removed."
+  loop {
+    if not await asks_to_undo(notice, "removing “{name}”", [:scene(id)]) { return }
+    if not @is_full { break }
+    notice = "The playbill holds twelve scenes. Remove one to get “{name}” back."
   }
 
   if scene_of(id) is none {
@@ -99,7 +99,8 @@ pub action replace_by_stage(id: Text) {
   earlier = scene_of(id) else return
   (later, name) = (stage.as_scene(), name_of(id))
   save_scene(id, copy later)
-  if not await asks_to_undo("“{name}” was replaced by the stage.") { return }
+  notice = "“{name}” was replaced by the stage."
+  if not await asks_to_undo(notice, "replacing “{name}”", [:scene(id)]) { return }
 
   // Undo mustn't lose what has been kept since, in this tab or another.
   if scene_of(id) == later {
@@ -117,11 +118,20 @@ pub action put_on_stage(id: Text) {
   earlier_stage = copy stage.arrangement
   earlier_recordings = trunk.save_cast(scene)
   stage.rearrange(scene.arrangement)
-  if not await asks_to_undo("“{name_of(id)}” was put on stage.") { return }
-  for animal in Animal.all.filter(animal => scene.casts(animal)) {
+  changed = Animal.all.filter(animal => {
+    scene.casts(animal)
+      and recording_of(scene.performances, animal) != recording_of(earlier_recordings, animal)
+  })
+
+  name = name_of(id)
+  things = changed.map(animal => Thing.recording(animal)) + [Thing.stage]
+  if not await asks_to_undo("“{name}” was put on stage.", "putting “{name}” on stage", things) {
+    return
+  }
+
+  for animal in changed {
     given = recording_of(scene.performances, animal)
-    earlier = recording_of(earlier_recordings, animal)
-    if given != earlier { _ = recorder.swap(animal, given, earlier) }
+    _ = recorder.swap(animal, given, recording_of(earlier_recordings, animal))
   }
 
   // The recordings are safe by now, and the rest would spoil a take that's being made.
@@ -139,8 +149,4 @@ pub fn play_from(first: Size) {
   })
 
   house.start_show(acts, first)
-}
-
-fn asks_to_undo(notice: Str) -> Bool {
-  await toasts.show_with_button(notice, "Undo", duration: undo_time)
 }

@@ -1,7 +1,7 @@
 import json
 import test_tabs { BrowserTab, css, role, wait }
 import ./audience {
-  enter_seconds, fox_scene, keep_scene, open_first_visit, open_playbill, open_theater,
+  dismiss, enter_seconds, fox_scene, keep_scene, open_first_visit, open_playbill, open_theater,
   open_two_scenes, playbill_in, record, saved_in, saved_lengths, saved_scene, undo,
 }
 
@@ -282,8 +282,13 @@ test "undoing Put on stage waits for a take, and keeps it" {
   for button in ["Put Scene 1 on stage", "Record Fox"] { tab.click(button) }
   expect tab.is_disabled("Put Scene 1 on stage") and tab.is_disabled("Replace Scene 1 by the stage")
   wait(3.4s)
-  for button in each(["Undo", "Finish"], ["Finish", "Undo"]) {
-    if button == "Undo" { undo(tab, "“Scene 1” was put on stage.") } else { tab.click(button) }
+  steps: List<Str> = each(["Undo", "Finish"], ["Finish", "Dismiss", "Undo"])
+  for step in steps {
+    match step {
+      "Undo" => undo(tab, "“Scene 1” was put on stage.")
+      "Dismiss" => dismiss(tab, "Fox’s last recording was replaced.")
+      else => tab.click(step)
+    }
   }
 
   expect saved_lengths(tab) == ["Fox 0.4", "Dragon 9.9"]

@@ -4,12 +4,12 @@ import ./rules/animal { Animal }
 import ./rules/recording { Recording }
 import ./stage
 import ./trunk
+import ./undos { asks_to_undo, undo_time }
 
 // Whose recording is being made, from the start of the count-in.
 pub live performer = stage.theater.troupe.draft?.animal
 pub live is_counting_in = @performer is not none and stage.theater.troupe.tick < 0
 
-pub const undo_time = 10s
 const until_dismissed = 0s
 
 pub fn start_or_finish() {
@@ -31,7 +31,8 @@ fn finish(offer_time: Duration) {
   animal = stage.finish_recording() else return
   latest = stage.theater.troupe.puppet(animal).recording
   replaced = trunk.save_take(animal, latest) else return
-  offer_undo("{animal.title}’s last recording was replaced.", offer_time, animal, replaced, latest)
+  notice = "{animal.title}’s last recording was replaced."
+  offer_undo(notice, "{animal.title}’s new take", offer_time, animal, replaced, latest)
 }
 
 pub fn erase(animal: Animal) {
@@ -39,12 +40,14 @@ pub fn erase(animal: Animal) {
   is_erased = swap(animal, copy erased, none)
   stage.load_recording(animal)
   if is_erased {
-    offer_undo("{animal.title}’s recording was erased.", undo_time, animal, erased, none)
+    notice = "{animal.title}’s recording was erased."
+    offer_undo(notice, "erasing {animal.title}’s recording", undo_time, animal, erased, none)
   }
 }
 
 action offer_undo(
   notice: Text,
+  deed: Text,
   time: Duration,
   animal: Animal,
   earlier: Recording,
@@ -52,7 +55,7 @@ action offer_undo(
 ) {
   overlap if running
 
-  if not await toasts.show_with_button(notice, "Undo", duration: time) { return }
+  if not await asks_to_undo(notice, deed, [:recording(animal)], time: time) { return }
   _ = swap(animal, later, copy earlier)
 
   // Putting it on stage starts the performance over, which would spoil a take that's being made.

@@ -1,8 +1,8 @@
 import json
 import random
-import test_tabs { BrowserTab, css }
+import test_tabs { BrowserTab, css, wait }
 import ./audience {
-  fox_scene, keep_scene, open_first_visit, open_playbill, playbill_in, record, saved_in,
+  dismiss, fox_scene, keep_scene, open_first_visit, open_playbill, playbill_in, record, saved_in,
   saved_lengths, saved_scene, undo,
 }
 import ./rules/keepsake { Arrangement, Performance, Place }
@@ -114,10 +114,62 @@ test "once the later notice has gone, the older Undo acts, and leaves the newer 
   expect_waiting(tab, "“A” was put on stage.", "Dragon’s new take")
   expect tab.value("Scenery") == "forest"
 
-  tab.press_in(css(".toast:last-child [aria-label=Dismiss]"), "enter")
+  dismiss(tab, "Dragon’s last recording was replaced.")
   undo(tab, "“A” was put on stage.")
   expect tab.value("Scenery") == "palace" and saved_lengths(tab) == ["Dragon 2.0"]
   expect tab.is_visible("Dragon has a newer recording, so that one stays.")
+}
+
+test "an Undo that has to wait is offered for ten seconds more" {
+  set_time_limit(120s)
+  tab = open_playbill([fox_scene(1), fox_scene(2)])
+  tab.set_frame_rate(1)
+  for name in ["Scene 1", "Scene 2"] { tab.press_in("Put {name} on stage", "enter") }
+  wait(9s)
+  undo(tab, "“Scene 1” was put on stage.")
+  wait(9.9s)
+  expect_waiting(tab, "“Scene 1” was put on stage.", "putting “Scene 2” on stage")
+  wait(0.6s)
+  expect offers_in(tab) == [] and saved_lengths(tab) == ["Fox 0.2", "Dragon 9.9"]
+}
+
+test "two Undos of Put on stage that are pressed during a take bring back the first stage" {
+  set_time_limit(120s)
+  tab = open_playbill([fox_scene(1), fox_scene(2)])
+  for button in ["Put Scene 1 on stage", "Put Scene 2 on stage", "Record Fox"] {
+    tab.press_in(button, "enter")
+  }
+
+  for name in ["Scene 1", "Scene 2", "Scene 1"] { undo(tab, "“{name}” was put on stage.") }
+  tab.click("Cancel")
+  expect tab.texts(css(".on-stage")) == ["Hare on stage", "Dragon recorded"]
+  expect saved_lengths(tab) == ["Dragon 9.9"]
+}
+
+test "Undos that have waited still spare what another tab has made meanwhile" {
+  set_time_limit(120s)
+  tab = open_playbill([fox_scene(1), fox_scene(2)])
+  for button in [
+    "Put Scene 1 on stage",
+    "Put Scene 2 on stage",
+    "Replace Scene 1 by the stage",
+    "Remove Scene 1",
+  ] {
+    tab.press_in(button, "enter")
+  }
+
+  (staged, replaced) = ("“Scene 1” was put on stage.", "“Scene 1” was replaced by the stage.")
+  for notice in [staged, replaced] { undo(tab, notice) }
+  newer = fox_scene(7)
+  tab.store(:local, "performances", json.encode(newer.performances))
+  tab.store_file("scenes/0", json.encode(newer))
+  for notice in ["“Scene 2” was put on stage.", staged, "“Scene 1” was removed.", replaced] {
+    undo(tab, notice)
+  }
+
+  expect offers_in(tab) == []
+    and saved_in(tab) == newer.performances
+    and saved_scene(tab, 0) == newer
 }
 
 // Every kind of change that has an Undo, on few enough things that they often meet.

@@ -27,7 +27,8 @@ pub view Help(on.close) {
           "Keep scene adds the stage to the playbill, which holds twelve. "
           "There you can title a scene, move it by its arrows or its handle, or remove it. "
           "To rework one, put it on stage, and then replace it by the stage. "
-          "A slip can be undone for ten seconds, and F8 takes the keys to Undo."
+          "A slip can be undone for ten seconds, and F8 takes the keys to Undo. "
+          "After two slips with the same thing, undo the later one first."
         </p>
         <p>
           <strong>"Give it time. "</strong>
