@@ -1,5 +1,7 @@
-import test_tabs { role, wait }
-import ./audience { keep_scene, light_at, open_theater }
+import json
+import test_tabs { BrowserTab, role, wait }
+import ./audience { keep_scene, light_at, open_first_visit, open_theater, saved_lengths }
+import ./rules/keepsake { Arrangement }
 
 with test_tabs
 
@@ -103,4 +105,52 @@ test "with the lights down, N goes round the puppets on stage, except during a t
 
   for key in ["r", "n", "e"] { tab.press(key) }
   expect tab.is_disabled("Hare: change puppets") and tab.value("Distance from the screen") == "50"
+}
+
+fn choose_by_mouse(tab: BrowserTab, scenery: Str) {
+  tab.click("Scenery")
+  tab.type("Scenery", scenery)
+  tab.press("escape")
+}
+
+fn hare_across(tab: BrowserTab) -> Int {
+  saved = json.decode<Arrangement>(tab.stored(:local, "arrangement") else panic("nothing is saved"))
+  (saved.places[0].rods else panic("Hare is recorded")).x
+}
+
+test "the keys work the puppets after scenery is chosen by the mouse" {
+  set_time_limit(120s)
+  tab = open_first_visit()
+  choose_by_mouse(tab, "High seas")
+  for key in ["p", "left", "shift+left"] { tab.press(key) }
+  expect tab.is_visible(role(:button, "Play")) and hare_across(tab) == 290
+  tab.press("r")
+  expect tab.is_visible("Finish") and tab.value("Scenery") == "sea"
+  wait(3.4s)
+  choose_by_mouse(tab, "Palace")
+  tab.press("r")
+  expect saved_lengths(tab) == ["Hare 0.4", "Dragon 9.9"] and tab.value("Scenery") == "palace"
+}
+
+test "the scenery list has the arrows from when it's reached by Tab until it's clicked" {
+  set_time_limit(120s)
+  tab = open_first_visit()
+  (start, key) = each(("Keep scene", "tab"), ("Sound", "shift+tab"))
+  tab.press_in(start, key)
+  for (arrow, scenery) in [
+    ("down", "palace"), ("right", "sea"), ("down", "bare"), ("up", "sea"), ("left", "palace"),
+    ("up", "forest"),
+  ] {
+    tab.press(arrow)
+    expect tab.value("Scenery") == scenery and hare_across(tab) == 330
+  }
+
+  for button in ["Play", "Pause"] {
+    tab.press("p")
+    expect tab.is_visible(role(:button, button)) and tab.value("Scenery") == "forest"
+  }
+
+  choose_by_mouse(tab, "High seas")
+  tab.press("right")
+  expect tab.value("Scenery") == "sea" and hare_across(tab) == 370
 }
