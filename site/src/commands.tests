@@ -1,5 +1,5 @@
 import json
-import test_tabs { BrowserTab, role, wait }
+import test_tabs { BrowserTab, open_tab, role, wait }
 import ./audience { keep_scene, light_at, open_first_visit, open_theater, saved_lengths }
 import ./rules/keepsake { Arrangement }
 
@@ -153,4 +153,20 @@ test "the scenery list has the arrows from when it's reached by Tab until it's c
   choose_by_mouse(tab, "High seas")
   tab.press("right")
   expect tab.value("Scenery") == "sea" and hare_across(tab) == 370
+}
+
+// There's one of each kind of control that isn't typed in.
+test "whichever control has the focus, a letter does just what it does when none has" {
+  set_time_limit(240s)
+  control = each("Scenery", "Sound", "Silver lamp", "Brass lamp across")
+  (tab, unfocused) = (open_tab("/"), open_tab("/", browser: "other"))
+  tab.focus(control)
+  for letter in "zyxwvutsrqponmlkjihgfedcba".chars {
+    for key in ["{letter}", "shift+{letter}"] {
+      for either in [tab, unfocused] { either.press(key) }
+    }
+
+    expect tab.screen() == unfocused.screen()
+    expect tab.stored(:local, "arrangement") == unfocused.stored(:local, "arrangement")
+  }
 }
