@@ -217,6 +217,8 @@ tested. The sound is tested only to run without an error.
 - With the lights down, a slider carries the chosen puppet toward the lamps. N chooses the next
   puppet on stage, except during a take.
 - P does nothing while Pause is disabled.
+- While the Scenery list is closed, the letters work the puppets and never change the scenery. So do
+  the arrows, unless the list was reached by Tab. Space opens it. A slider keeps its arrows.
 
 ## The code
 
