@@ -1,5 +1,7 @@
-import test_tabs { css, open_blank_tab, wait }
-import ./audience { drag_shadow, expect_all_in_sight, light_at, open_theater, red_at, screen }
+import test_tabs { BrowserTab, css, open_blank_tab, wait }
+import ./audience {
+  drag_shadow, expect_all_in_sight, keep_scene, light_at, open_theater, pixel, red_at, screen,
+}
 
 with test_tabs
 
@@ -38,18 +40,58 @@ test "the page fits a phone" {
   expect not tab.overflows_horizontally(css("html"))
 }
 
-test "with the lights down, the frame and the buttons fit a phone on its side, and other windows" {
-  set_time_limit(120s)
-  (width, height) = each((844, 390), (667, 375), (915, 340), (1024, 610), (390, 844))
+fn open_by_touch(width: Int, height: Int) -> BrowserTab {
   tab = open_blank_tab()
   tab.add_touch_screen()
   tab.resize(width, height)
   tab.visit("/")
   tab.set_frame_rate(5)
+  tab
+}
+
+test "with the lights down, the frame and the buttons fit a phone on its side, and other windows" {
+  set_time_limit(120s)
+  (width, height) = each((844, 390), (667, 375), (915, 340), (1024, 610), (390, 844))
+  tab = open_by_touch(width, height)
   for button in ["Dragon", "Lights down"] { tab.click(button) }
   expect_all_in_sight(tab, width, height)
   tab.click("Record Dragon")
   expect_all_in_sight(tab, width, height)
+}
+
+fn is_in_window(tab: BrowserTab, target: Str, width: Int, height: Int) -> Bool {
+  tab.bounding_boxes(target).all(box => {
+    0.0 <= box.x <= F64(width) - box.width and 0.0 <= box.y <= F64(height) - box.height
+  })
+}
+
+// Swipes up from a point of the window, and returns how far the page scrolled.
+fn swipe_from(tab: BrowserTab, x: F64, y: F64) -> F64 {
+  page = tab.bounding_box(css("main"))
+  tab.finger_down(css("main"), x - page.x, y - page.y)
+  tab.finger_move(css("main"), x - page.x, y - page.y - 100.0)
+  tab.finger_up()
+  page.y - tab.bounding_box(css("main")).y
+}
+
+test "on a phone on its side, Put on stage shows the screen and its buttons, and a thumb can scroll" {
+  set_time_limit(120s)
+  (width, height) = each((844, 390), (800, 360))
+  tab = open_by_touch(width, height)
+  keep_scene(tab)
+  tab.tap("Put Scene 1 on stage")
+  for target in [screen(), "Record Hare", "Pause"] {
+    expect is_in_window(tab, target, width, height)
+  }
+
+  before = tab.bounding_box(screen())
+  (from, to) = (pixel(tab, 395, -100), pixel(tab, 195, -300))
+  tab.finger_down(screen(), from.0, from.1)
+  tab.finger_move(screen(), to.0, to.1)
+  tab.finger_up()
+  wait(1s)
+  expect tab.bounding_box(screen()) == before and light_at(tab, 195, -300) == :neither
+  expect swipe_from(tab, 60.0, F64(height) / 2.0) > 50.0
 }
 
 test "the show waits to be played, for someone who asks for less motion" {
