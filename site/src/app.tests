@@ -94,6 +94,30 @@ test "on a phone on its side, Put on stage shows the screen and its buttons, and
   expect swipe_from(tab, 60.0, F64(height) / 2.0) > 50.0
 }
 
+test "in windows of all shapes, the screen fits with its buttons, and leaves a thumb room to scroll" {
+  set_time_limit(240s)
+  tab = open_by_touch(390, 844)
+  keep_scene(tab)
+
+  // Dragon has the most buttons.
+  tab.click("Dragon")
+  phones: List<(Int, Int)> = [
+    (568, 320), (640, 360), (667, 375), (800, 280), (844, 340), (896, 414), (915, 340), (932, 430),
+  ]
+  var cramped = List<(Int, Int)>()
+  for (width, height) in phones + [(390, 844), (768, 1024), (880, 590), (1280, 560)] {
+    tab.resize(width, height)
+    tab.press_in("Put Scene 1 on stage", "enter")
+    tab.click("Dismiss")
+    cloth = tab.bounding_box(screen())
+    fits = [screen(), css(".prompter button")].all(it => is_in_window(tab, it, width, height))
+    has_room = F64(width) - cloth.width > 120.0 or F64(height) - cloth.height > 120.0
+    if not (fits and has_room) { cramped.push((width, height)) }
+  }
+
+  expect cramped == []
+}
+
 test "the show waits to be played, for someone who asks for less motion" {
   tab = open_theater()
   tab.set_reduced_motion(true)
