@@ -214,6 +214,8 @@ tested. The sound is tested only to run without an error.
 - If the device asks for reduced motion, the stage opens paused.
 - Two amber lamps are turned down, so that the cloth stays amber. Amber with leaf is turned down to
   a soft gold, the leaf most.
+- On a phone on its side, the screen is only as large as fits with the buttons under it, and Put on
+  stage brings both into view. A swipe on the screen never scrolls, and one beside it does.
 - With the lights down, a slider carries the chosen puppet toward the lamps. N chooses the next
   puppet on stage, except during a take.
 - P does nothing while Pause is disabled.

@@ -108,3 +108,19 @@ h2 { font-size: 1.3rem; }
   .lights-down .house .prompter { grid-area: prompter; align-self: end; gap: 0.25rem; margin: 0; }
   .lights-down button { padding-inline: 0.6rem; }
 }
+
+/* With the lights up, the frame is no taller than leaves room for the buttons under it, and they
+   scroll into view together. */
+@media (height < 38rem) and (orientation: landscape) {
+  main:not(.lights-down) .proscenium {
+    max-width: calc((100svh - 6rem) * 16 / 9 + 22px);
+    margin-inline: auto;
+  }
+
+  #screen { scroll-margin-block: 1rem 4.5rem; }
+
+  /* A finger on the screen holds a rod, so a thumb needs room beside it to scroll. */
+  @media (pointer: coarse) {
+    main:not(.lights-down) .proscenium { width: min(100%, 100vw - 8rem); }
+  }
+}
