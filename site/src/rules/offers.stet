@@ -19,9 +19,9 @@ pub fn Offer.waits_for(self, offers: [Offer]) -> Offer? {
 
   // Nothing else holds it up, so no two can wait for each other.
   claim if result is some(first) {
-    offers.has(first) and first.number > @number and any thing in @things {
-      first.things.has(thing)
-    }
+    offers.has(first)
+      and first.number > @number
+      and any thing in @things { first.things.has(thing) }
   }
 
   offers.last_where(other => {

@@ -28,7 +28,12 @@ pub view Marquee(are_lights_down: Bool, on.switch_lights) {
         </SinglePress>
       }
       if not house.is_showing {
-        <select aria-label="Scenery" value={stage.backdrop} on.pointerdown={commands.point_at_list()} on.change={stage.set_backdrop(value)}>
+        <select
+          aria-label="Scenery"
+          value={stage.backdrop}
+          on.pointerdown={commands.point_at_list()}
+          on.change={stage.set_backdrop(value)}
+        >
           for choice in Scenery.all { <option value={choice.name}>{choice.title}</option> }
         </select>
       }
