@@ -6,7 +6,7 @@ experimental, and it has only been tried in Chromium.
 
     stet run --watch    # serves the page, and needs Node 22.15 or later
     stet prove
-    stet test           # needs Chromium
+    stet test --scripts # needs Chromium, and Python 3.10 or later for the scripts
 
 - **Pick** puppets from the basket. Drag a shadow to move the body, or the ring to lead the hand.
   Each finger can hold a rod, and Help lists the keys.
@@ -113,7 +113,8 @@ Each rule says which part of it is proved. Three limits apply to them all:
   of those two, and there are no others. Each picture of the screen adds each lit lamp's light once,
   and sends each of its shadows to be drawn once.
 - *Only tested:* That they then show on the canvas, by the same model, with all six puppets at once
-  too.
+  too. That every picture comes back by itself after the browser resets its graphics, and that a
+  show or a take carries on. The scripts in test/ bring that about, on an emulated GPU.
 
 **A recording keeps its rod positions, however the limbs are knocked.**
 

@@ -4,12 +4,36 @@ import ../rules/lamps { Glass }
 
 pub type Pen = CanvasRenderingContext2D
 
+// When the browser resets its graphics, it gives each canvas back blank, in no set order. This
+// counts them, so whatever isn't painted at every frame has to be painted again when it changes.
+pub var wipes = 0
+
+// Its wipes are counted for as long as the task or the `on.mount` that asks for it lasts.
+pub fn pen_of(canvas: HTMLCanvasElement) -> Pen? {
+  canvas.on_contextrestored(_ => @wipes += 1)
+  canvas.get_context("2d")
+}
+
+// Paints a picture that doesn't move, and paints it again after a wipe.
+pub fn keep_painted(canvas: HTMLCanvasElement, paint: fn(Pen)) {
+  pen = pen_of(canvas) else return
+  loop {
+    painted_at = copy @wipes
+    paint(pen)
+    await until @wipes != painted_at
+
+    // The canvases come back in a rush, and one painting will do for them all.
+    _ = await Window.next_frame()
+    pen.reset()
+  }
+}
+
 // A pen for a canvas that isn't on the page.
 pub fn spare_pen(width: Int, height: Int) -> Pen? {
   canvas = document.create_element("canvas")
   canvas.width = width
   canvas.height = height
-  canvas.get_context("2d")
+  pen_of(canvas)
 }
 
 pub fn light_of(glass: Glass, brightness: F64 = 1.0, opacity: F64 = 1.0) -> Text {

@@ -12,7 +12,7 @@ import ../rules/optics { screen_width }
 import ../rules/shadows { Shadow }
 import ../rules/vector { Vector }
 import ./cloth { paint_cloth }
-import ./pens { Pen, light_of, spare_pen }
+import ./pens { Pen, light_of, pen_of, spare_pen }
 import ./stencils { Stencil, add_rods }
 
 pub const width = 1280
@@ -30,6 +30,7 @@ pub type ScreenPainter {
   scenery_on_cloth: Scenery? = none,
   glows: List<Glow>,
   stencils: List<Stencil>,
+  wipes_seen: Int = 0,
 }
 
 // A lamp's light with nothing in its way. It's slow to paint, so it's kept until the lamp changes.
@@ -37,7 +38,7 @@ type Glow { pen: Pen, lamp: Lamp? = none }
 
 pub fn ScreenPainter.new(canvas: HTMLCanvasElement, figures: [Figure]) -> ScreenPainter? {
   ScreenPainter {
-    pen: try canvas.get_context("2d"),
+    pen: try pen_of(canvas),
     light: try spare_pen(width, height),
     cloth: try spare_pen(width, height),
     glows: [Glow { pen: try spare_pen(width, height) }, Glow { pen: try spare_pen(width, height) }],
@@ -53,6 +54,11 @@ pub fn ScreenPainter.paint(edit self, theater: Theater, scenery: Scenery, bright
   }
 
   claim before ScreenPainter.add_light(_, _, shown) { identical(shown, theater) }
+
+  if replace(edit @wipes_seen, pens.wipes) != pens.wipes {
+    @scenery_on_cloth = none
+    for edit glow in @glows { glow.lamp = none }
+  }
 
   if replace(edit @scenery_on_cloth, scenery) != scenery { paint_cloth(@cloth, scenery) }
   @pen.fill_style = "rgb(20 13 16)"

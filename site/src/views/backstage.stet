@@ -2,6 +2,7 @@ import browser
 import ../hands
 import ../motion/floor_plan { Prop, prop_at }
 import ../paint/backstage { paint_backstage }
+import ../paint/pens { pen_of }
 import ../paint/stencils { Stencil }
 import ../rules/lamps { Glass, Lamp, LampName }
 import ../rules/optics { max_across, max_lamp_depth, min_lamp_depth }
@@ -54,7 +55,7 @@ fn point_under(event: PointerEvent) -> Vector {
 }
 
 fn keep_painting(canvas: HTMLCanvasElement) {
-  pen = canvas.get_context("2d") else return
+  pen = pen_of(canvas) else return
   stencils = stage.figures.map(figure => Stencil(figure))
   loop {
     paint_backstage(pen, stencils, stage.theater, stage.chosen)

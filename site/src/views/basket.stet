@@ -1,7 +1,7 @@
 import browser
 import icons { Icon }
 import ../motion/pose { Pose }
-import ../paint/pens { dye_of }
+import ../paint/pens { Pen, dye_of, keep_painted }
 import ../paint/stencils { Stencil }
 import ../rules/animal { Animal }
 import ../rules/rods { Rods }
@@ -30,7 +30,7 @@ view Tile(animal: Animal) {
         width="200"
         height="200"
         aria-hidden="true"
-        on.mount={paint_portrait(element, animal)}
+        on.mount={await keep_painted(element, pen => paint_portrait(pen, animal))}
       ></canvas>
       <strong>{animal.title}</strong>
       <small id="whereabouts-{animal.name}">{whereabouts(@is_on_stage, @is_recorded)}</small>
@@ -55,8 +55,7 @@ table whereabouts(is_on_stage: Bool, is_recorded: Bool) -> Str {
   true  | true  => "recorded"
 }
 
-fn paint_portrait(canvas: HTMLCanvasElement, animal: Animal) {
-  pen = canvas.get_context("2d") else return
+fn paint_portrait(pen: Pen, animal: Animal) {
   figure = stage.figures[Int(animal)]
   pen.set_transform(0.33, 0, 0, 0.33, 116, 89)
   pen.fill_style = dye_of(animal)

@@ -3,7 +3,7 @@ import icons { Icon }
 import json
 import extra/sortable { Sortable }
 import ../motion/theater { Theater }
-import ../paint/pens { spare_pen }
+import ../paint/pens { Pen, keep_painted, spare_pen }
 import ../paint/screen { ScreenPainter }
 import ../playbill
 import ../rules/keepsake { Arrangement }
@@ -153,7 +153,7 @@ view Picture(opening: Arrangement, name: Str) {
     height={picture_height}
     role="img"
     aria-label="The opening of {name}"
-    on.mount={paint_opening(element, opening)}
+    on.mount={await keep_painted(element, pen => paint_opening(pen, opening))}
   ></canvas>
 }
 
@@ -162,14 +162,15 @@ data Easel { canvas: HTMLCanvasElement, painter: ScreenPainter }
 
 var easel: Easel? = none
 
+// No card can make it, since its wipes have to be counted after that card has gone.
+task set_up_easel { @easel = new_easel() }
+
 fn new_easel() -> Easel? {
   canvas = (try spare_pen(screen.width, screen.height)).canvas
   Easel { canvas, painter: try ScreenPainter(canvas, stage.figures) }
 }
 
-fn paint_opening(canvas: HTMLCanvasElement, opening: Arrangement) {
-  pen = canvas.get_context("2d") else return
-  if @easel is none { @easel = new_easel() }
+fn paint_opening(pen: Pen, opening: Arrangement) {
   edit spare = @easel else return
   still = Scene { arrangement: opening, performances: [] }
   theater = Theater(stage.figures, still.troupe(), lamps: opening.lamps)
