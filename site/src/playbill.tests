@@ -46,6 +46,48 @@ test "a title stops at 40 characters, and typing one works no puppet" {
   expect playbill_in(tab) == ["Scene 1, 9.9 s"]
 }
 
+const long_title = "Hare and the Dragon go to see the King"
+
+// Titles a scene, and puts the caret after this many of its characters.
+fn open_title(title: Str, caret: Int) -> BrowserTab {
+  tab = open_playbill([fox_scene(1)])
+  tab.type("Title of scene 1", title)
+  tab.press("ctrl+home")
+  for _ in 0..caret { tab.press("right") }
+  tab
+}
+
+fn press_each(tab: BrowserTab, text: Str) {
+  for letter in text.chars {
+    tab.press(if letter == ' ' { "space" } else { "{letter}" })
+  }
+}
+
+test "what doesn't fit is left out of what's typed or pasted at a title's start" {
+  set_time_limit(120s)
+  tab = open_title(long_title, 0)
+  if each(true, false) {
+    press_each(tab, "Brave ")
+  } else {
+    tab.paste("Title of scene 1", "Brave ")
+  }
+
+  expect playbill_in(tab) == ["Br{long_title}, 0.1 s"]
+
+  // The caret is still after what was taken.
+  for key in ["backspace", "y"] { tab.press(key) }
+  tab.reload()
+  expect playbill_in(tab) == ["By{long_title}, 0.1 s"]
+}
+
+test "a word that's typed over another has that one's room" {
+  set_time_limit(120s)
+  tab = open_title(long_title, 13)
+  for _ in 0..6 { tab.press("shift+right") }
+  press_each(tab, each("Elephant", "Elephants"))
+  expect playbill_in(tab) == ["Hare and the Elephant go to see the King, 0.1 s"]
+}
+
 test "a long title shows whole on its card, and takes no line break" {
   set_time_limit(120s)
   tab = open_playbill([fox_scene(1)])
