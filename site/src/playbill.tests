@@ -1,4 +1,5 @@
 import json
+import random
 import test_tabs { BrowserTab, css, role, wait }
 import ./audience {
   dismiss, enter_seconds, fox_scene, keep_scene, open_first_visit, open_playbill, open_theater,
@@ -86,6 +87,41 @@ test "a word that's typed over another has that one's room" {
   for _ in 0..6 { tab.press("shift+right") }
   press_each(tab, each("Elephant", "Elephants"))
   expect playbill_in(tab) == ["Hare and the Elephant go to see the King, 0.1 s"]
+}
+
+test "wherever a title is edited, it loses only what was selected, and takes all that fits" {
+  set_time_limit(240s)
+  var dice = random.new(1)
+  alphabet: List<Text> = ["a", "b", " ", "é", "🐉", "👩‍👧", "🇫🇷"]
+  var title = List.filled_by(38, _ => alphabet[dice.below(alphabet.size)])
+  tab = open_playbill([fox_scene(1)])
+  tab.paste("Title of scene 1", title.join(""))
+  for _ in 0..20 {
+    (skipped, selected, is_from_start) = (dice.below(4), dice.below(4), dice.below(2) == 0)
+    (end, arrow) = if is_from_start { ("ctrl+home", "right") } else { ("ctrl+end", "left") }
+    tab.press(end)
+    for step in 0..skipped + selected {
+      tab.press(if step < skipped { arrow } else { "shift+{arrow}" })
+    }
+
+    pasted = List.filled_by(1 + dice.below(4), _ => alphabet[dice.below(alphabet.size)])
+    tab.paste("Title of scene 1", pasted.join(""))
+
+    var caret = if is_from_start { skipped } else { title.size - skipped - selected }
+    title.remove_range(caret, caret + selected)
+    for character in pasted {
+      if title.size == 40 { break }
+      title.insert(caret, character)
+      caret += 1
+    }
+
+    expect tab.value("Title of scene 1") == title.join("")
+
+    // Backspace shows where the caret is.
+    tab.press("backspace")
+    _ = title.remove(caret - 1)
+    expect tab.value("Title of scene 1") == title.join("")
+  }
 }
 
 test "a long title shows whole on its card, and takes no line break" {
