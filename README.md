@@ -21,7 +21,8 @@ experimental, and it has only been tried in Chromium.
 - **Keep scene** adds the stage to the end of the playbill: who is on it, their recordings, the
   other puppets' rods, both lamps and the scenery. It holds twelve, and refuses a thirteenth.
 - Each scene has a picture of its opening, its length, and a title of up to 40 characters. A blank
-  title reads "Scene" and its place in the order. A long one wraps, so that it shows whole.
+  title reads "Scene" and its place in the order. A long one wraps, so that it shows whole. What
+  doesn't fit is left out of what's typed or pasted, and the words already there stay.
 - **Seconds** is how long a scene plays between the lamps' rise and their fade. It takes a whole
   number from 1 to 120, on Enter or on leaving the field. While it's blank, the scene lasts until
   its longest recording ends, or five seconds if it has none. An entry that can't be used is

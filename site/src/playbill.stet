@@ -7,7 +7,7 @@ import ./recorder
 import ./rules/animal { Animal }
 import ./rules/keepsake { recording_of }
 import ./rules/offers { Thing }
-import ./rules/running_order { Label, fit_title, max_scenes, moved, rank_at_end }
+import ./rules/running_order { Label, max_scenes, moved, rank_at_end }
 import ./rules/scene { read_seconds }
 import ./scene_dock { save_label, save_scene, scene_of }
 import ./stage
@@ -41,9 +41,9 @@ pub fn keep() {
   toasts.show("Scene {place + 1} is on the playbill below.", duration: 3s)
 }
 
-pub fn retitle(id: Str, typed: Str) {
+pub fn retitle(id: Str, title: Str) {
   place = place_of(id) else return
-  save_label(id, Label { ..scene_dock.entries[place].label, title: fit_title(typed) })
+  save_label(id, Label { ..scene_dock.entries[place].label, title })
 }
 
 pub fn set_seconds(id: Str, typed: Str) {

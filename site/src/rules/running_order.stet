@@ -50,10 +50,18 @@ pub fn moved(entries: [Entry], from: Size, to: Size) -> List<Entry> {
   order
 }
 
+// Fits a title that has just been edited, by leaving out the end of what's new in it. Returns it in
+// two parts, which meet there.
+//
 // An emoji or an accented letter is one character, however it's spelled. A line break that's
 // pasted in becomes a space.
-pub fn fit_title(typed: Str) -> Text {
-  unicode.first_graphemes(typed.replace("\n", " "), max_title_length)
+pub fn fit_title(earlier: Str, edited: Str, caret: Size) -> (Text, Text) {
+  typed = edited.replace("\n", " ")
+
+  // What's new ends at the caret, unless an input method has left the caret inside it.
+  rest = typed[caret..].common_suffix(earlier)
+  room = max_title_length - unicode.grapheme_count(rest)
+  (unicode.first_graphemes(typed[..typed.size - rest.size], room), rest)
 }
 
 // What a scene is called, if it has this many before it.

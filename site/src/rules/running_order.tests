@@ -30,7 +30,15 @@ test "a moved scene is listed where it was put, even among ties" (ranks: Ranks) 
 
 test "a title has up to 40 characters" {
   letter = each("a", "e\u{301}", "🐉")
-  expect [40, 41].all(count => fit_title(letter.repeat(count)) == letter.repeat(40))
+  for typed in [letter.repeat(40), letter.repeat(41)] {
+    expect fit_title("", typed, typed.size) == (letter.repeat(40), "")
+  }
+}
+
+test "a title keeps its words wherever an input method leaves the caret in a new one" {
+  rest = "x".repeat(33)
+  caret = each("Hare ", "Hare か", "Hare かなか", "Hare かなかなか").size
+  expect fit_title("Hare {rest}", "Hare かなかなか{rest}", caret) == ("Hare かな", rest)
 }
 
 test "a blank title reads as the scene's place" {

@@ -8,7 +8,7 @@ import ../paint/screen { ScreenPainter }
 import ../playbill
 import ../rules/keepsake { Arrangement }
 import ../rules/recording { ticks_per_second }
-import ../rules/running_order { Entry, Label, max_scenes }
+import ../rules/running_order { Entry, Label, fit_title, max_scenes }
 import ../rules/scene { Scene, running_time }
 import ../scene_dock
 import ../stage
@@ -71,13 +71,14 @@ view Card(entry: Entry) {
     </div>
     // An input can't wrap, but a title is still just one line of text.
     <textarea
+      id="title-{entry.id}"
       class="title"
       rows="1"
       aria-label="Title of scene {place + 1}"
       placeholder={Label {}.name(place)}
       value={entry.label.title}
       on.keydown={if event.key == "Enter" { event.prevent_default() }}
-      on.input={playbill.retitle(entry.id, value)}
+      on.input={edit_title(entry, value, event)}
     ></textarea>
     <div class="line">
       <label>
@@ -141,6 +142,16 @@ view Card(entry: Entry) {
       </SinglePress>
     </div>
   </div>
+}
+
+fn edit_title(entry: Entry, typed: Str, event: TextEvent) {
+  (before, after) = fit_title(entry.label.title, typed, event.selection?.1 else 0)
+  playbill.retitle(entry.id, before + after)
+
+  // Rewriting the field sends the caret to its end. That waits while a word is being composed.
+  if before + after != typed and not event.is_composing {
+    Window.place_caret("title-{entry.id}", before)
+  }
 }
 
 const picture_width = 384
