@@ -53,6 +53,7 @@ experimental, and it has only been tried in Chromium.
 - Puppets can't be moved while a title is up, so the lamps always rise on their first positions. A
   paused show leaves the unrecorded ones free, as the stage does.
 - An Undo that's still on offer during a show acts on the stage or the playbill behind it.
+- A take that Put on stage drops is gone once its Undo is, unless a scene holds it.
 - Undoing Put on stage leaves any newer recording. During a take, it saves the old recordings at
   once, and brings back the rest of the stage when the take ends.
 - **Undos of one thing go newest first.** While a later change to the same puppet's recording, the
@@ -64,6 +65,9 @@ experimental, and it has only been tried in Chromium.
   filled up since a scene was removed, its Undo says so, and is offered again.
 - If two tabs each keep a twelfth scene at the same moment, all thirteen stay. If they change one
   scene's title, place or Seconds at the same moment, the later change wins.
+- A title of only spaces looks empty on its card, though its buttons and the show call it "Scene"
+  and its place.
+- On a device that paints fewer than four pictures a second, a show plays slowly.
 - A damaged scene is left in storage and counted under the playbill's heading, but takes up no
   place. A scene's title, place and Seconds are saved together, and if that record is damaged, the
   scene comes first, with a blank title and blank Seconds.
@@ -81,6 +85,10 @@ experimental, and it has only been tried in Chromium.
   its lamps and its scenery.
 - Closing or reloading the page drops an unfinished recording without asking, and the puppet keeps
   its old one.
+- A canceled take has no Undo.
+- While one finger holds a puppet, a second can't press a button.
+- The letter keys go by their letters, so a layout that has no R, such as Russian, can't record by
+  the keys.
 - The stage and the puppets' own recordings are in local storage, where a browser that's killed can
   lose its last minute of saves.
 
