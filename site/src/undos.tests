@@ -120,6 +120,19 @@ test "once the later notice has gone, the older Undo acts, and leaves the newer 
   expect tab.is_visible("Dragon has a newer recording, so that one stays.")
 }
 
+test "of three scenes that were put on stage, the first two wait for the last" {
+  set_time_limit(120s)
+  tab = open_playbill([fox_scene(1), fox_scene(2), fox_scene(3)])
+  for number in 1..=3 { tab.press_in("Put Scene {number} on stage", "enter") }
+  for notice in ["“Scene 1” was put on stage.", "“Scene 2” was put on stage."] {
+    undo(tab, notice)
+    expect_waiting(tab, notice, "putting “Scene 3” on stage")
+  }
+
+  for number in [3, 2, 1] { undo(tab, "“Scene {number}” was put on stage.") }
+  expect tab.value("Scenery") == "forest" and saved_lengths(tab) == ["Dragon 9.9"]
+}
+
 test "an Undo that has to wait is offered for ten seconds more" {
   set_time_limit(120s)
   tab = open_playbill([fox_scene(1), fox_scene(2)])
