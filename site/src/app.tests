@@ -1,6 +1,7 @@
-import test_tabs { BrowserTab, css, open_blank_tab, wait }
+import test_tabs { BrowserTab, css, wait }
 import ./audience {
-  drag_shadow, expect_all_in_sight, keep_scene, light_at, open_theater, pixel, red_at, screen,
+  drag_shadow, expect_all_in_sight, keep_scene, light_at, open_by_touch, open_theater, pixel,
+  red_at, screen,
 }
 
 with test_tabs
@@ -38,15 +39,6 @@ test "the page fits a phone" {
   tab = open_theater()
   tab.resize(360, 740)
   expect not tab.overflows_horizontally(css("html"))
-}
-
-fn open_by_touch(width: Int, height: Int) -> BrowserTab {
-  tab = open_blank_tab()
-  tab.add_touch_screen()
-  tab.resize(width, height)
-  tab.visit("/")
-  tab.set_frame_rate(5)
-  tab
 }
 
 test "with the lights down, the frame and the buttons fit a phone on its side, and other windows" {

@@ -22,6 +22,15 @@ pub fn open_first_visit() -> BrowserTab {
   tab
 }
 
+pub fn open_by_touch(width: Int, height: Int) -> BrowserTab {
+  tab = open_blank_tab()
+  tab.add_touch_screen()
+  tab.resize(width, height)
+  tab.visit("/")
+  tab.set_frame_rate(5)
+  tab
+}
+
 // Opens a show that was saved on an earlier evening.
 pub fn open_saved(arrangement: Arrangement, performances: List<Performance> = []) -> BrowserTab {
   tab = open_blank_tab()

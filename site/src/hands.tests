@@ -1,5 +1,8 @@
 import test_tabs { BrowserTab, wait }
-import ./audience { color_on_cloth, drag_shadow, light_at, open_theater, pixel, point, screen }
+import ./audience {
+  color_on_cloth, drag_shadow, keep_scene, light_at, open_first_visit, open_theater, pixel, point,
+  screen,
+}
 
 with test_tabs
 
@@ -98,4 +101,27 @@ test "the hand's ring has both pale and dark in it, in full light, in moon light
   })
 
   expect greens.count(green => green > 220) >= 5 and greens.count(green => green < 60) >= 3
+}
+
+test "the wheel moves the puppet whose shadow it's on, and on empty cloth scrolls the page" {
+  set_time_limit(120s)
+  tab = open_first_visit()
+  tab.resize(1280, 720)
+  tab.click("Put Dragon away")
+  keep_scene(tab)
+  top = tab.bounding_box(screen()).y
+
+  // A test turns the wheel over the middle of the screen, so Hare is brought there and taken away.
+  drag_shadow(tab, (395, -100), (0, 0))
+  wait(1s)
+  for (turned_down, distance) in [(-100.0, "60"), (100.0, "10")] {
+    tab.scroll_by(screen(), 0.0, turned_down)
+    expect tab.value("Distance from the screen") == distance
+    expect tab.bounding_box(screen()).y == top
+  }
+
+  drag_shadow(tab, (0, 0), (395, -100))
+  wait(1s)
+  tab.scroll_by(screen(), 0.0, 100.0)
+  expect tab.bounding_box(screen()).y < top and tab.value("Distance from the screen") == "10"
 }

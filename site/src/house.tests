@@ -391,3 +391,24 @@ test "twelve of the longest scenes are kept whole, leave room for a take, and pl
   wait(0.25s)
   expect caption(tab) == "The End"
 }
+
+test "a show that's played to its end, or left at once, leaves the playbill as it was" {
+  set_time_limit(120s)
+  tab = open_first_visit()
+  tab.click("Put Dragon away")
+  for title in ["Dusk", "Dawn"] { keep_scene(tab, title: title) }
+  for number in [1, 2] { enter_seconds(tab, number, "{number}") }
+  wait(0.4s)
+  tab.click("Play show")
+  expect_caption_after(tab, 11s, "The End")
+  tab.click("Stop")
+  expect playbill_in(tab) == ["Dusk, 1.0 s", "Dawn, 2.0 s"]
+  expect [1, 2].map(number => tab.value("Seconds for scene {number}")) == ["1", "2"]
+
+  tab.click("Play from here: Dawn")
+  expect caption(tab) == "Dawn"
+  tab.press("escape")
+  tab.reload()
+  expect playbill_in(tab) == ["Dusk, 1.0 s", "Dawn, 2.0 s"]
+  expect [1, 2].map(number => tab.value("Seconds for scene {number}")) == ["1", "2"]
+}

@@ -1,6 +1,6 @@
 import json
 import random
-import test_tabs { BrowserTab, css, wait }
+import test_tabs { BrowserTab, css, role, wait }
 import ./audience {
   dismiss, fox_scene, keep_scene, open_first_visit, open_playbill, playbill_in, record, saved_in,
   saved_lengths, saved_scene, undo,
@@ -243,4 +243,48 @@ test "in whatever order the Undos are pressed, every take and scene comes back" 
   expect saved_scene(tab, 0) == scenes[0] and saved_scene(tab, 1) == scenes[1]
   expect tab.texts(css(".on-stage")) == ["Fox recorded", "Hare recorded"]
   expect tab.value("Scenery") == "sea"
+}
+
+test "once a later Replace's notice has gone, the earlier one can't be undone" {
+  set_time_limit(120s)
+  tab = open_first_visit()
+  keep_scene(tab)
+  for change in ["Put Dragon away", "Fox"] {
+    for button in [change, "Replace Scene 1 by the stage"] { tab.press_in(button, "enter") }
+  }
+
+  // The newest notice is at the top.
+  tab.press_in(css(".toast:first-child [aria-label=Dismiss]"), "enter")
+  undo(tab, "“Scene 1” was replaced by the stage.")
+  expect tab.is_visible("“Scene 1” has been replaced or removed since, so that can’t be undone.")
+  expect playbill_in(tab) == ["Scene 1, 5.0 s"]
+  tab.press_in("Put Scene 1 on stage", "enter")
+  expect tab.texts(css(".on-stage")) == ["Fox on stage", "Hare on stage"]
+}
+
+test "undoing Erase doesn't wait for a Put on stage that left that recording alone" {
+  set_time_limit(120s)
+  tab = open_first_visit()
+  keep_scene(tab)
+  record(tab, "Fox", 2s)
+  recorded = saved_in(tab)
+  for button in ["Erase Fox’s recording", "Put Scene 1 on stage"] { tab.press_in(button, "enter") }
+  undo(tab, "Fox’s recording was erased.")
+  expect offers_in(tab) == ["“Scene 1” was put on stage."]
+  expect tab.texts("Fox") == ["Fox in basket, recorded"]
+  undo(tab, "“Scene 1” was put on stage.")
+  expect tab.texts(css(".on-stage")) == ["Fox recorded", "Hare on stage", "Dragon recorded"]
+  expect saved_lengths(tab) == ["Fox 2.0", "Dragon 9.9"] and saved_in(tab) == recorded
+}
+
+test "a paused stage stays paused through Put on stage and its Undo" {
+  set_time_limit(120s)
+  tab = open_first_visit()
+  keep_scene(tab)
+  tab.click("Pause")
+  for button in ["Put Scene 1 on stage", "Undo"] {
+    tab.press_in(button, "enter")
+    wait(2s)
+    expect tab.is_visible(role(:button, "Play")) and tab.texts(role(:timer)) == ["0.0 of 9.9 s"]
+  }
 }

@@ -1,5 +1,5 @@
-import test_tabs { css, open_blank_tab, wait }
-import ../audience { light_at, open_theater, red_at }
+import test_tabs { css, wait }
+import ../audience { light_at, open_by_touch, open_theater, red_at }
 
 with test_tabs
 
@@ -28,11 +28,7 @@ test "a puppet is a sliver when it's edgewise, and faces the other way beyond th
 }
 
 test "with the lights down, a finger can change puppets and slide one toward the lamps" {
-  tab = open_blank_tab()
-  tab.add_touch_screen()
-  tab.resize(390, 844)
-  tab.visit("/")
-  tab.set_frame_rate(5)
+  tab = open_by_touch(390, 844)
   for button in ["Lights down", "Hare: change puppets"] { tab.tap(button) }
   slider = "Distance from the screen"
   expect tab.is_disabled(slider)
