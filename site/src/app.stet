@@ -31,7 +31,7 @@ claim never uses Troupe.set_recording except [
   Scene.troupe,
 ]
 
-claim never uses stage.load_recording except [recorder.erase, recorder.offer_undo]
+claim never uses stage.load_recording except [recorder.erase, undos.offer_recording]
 claim never uses stage.rearrange except [playbill.put_on_stage]
 claim never uses Troupe.new except [stage.unpack_theater, Scene.troupe]
 
@@ -39,16 +39,16 @@ claim never uses Troupe.new except [stage.unpack_theater, Scene.troupe]
 claim never uses trunk.save_take except [recorder.finish]
 claim never uses trunk.save_cast except [playbill.put_on_stage]
 
-claim never uses trunk.swap_recording except [
+claim never uses trunk.swap_or_say_why except [
   recorder.erase,
-  recorder.offer_undo,
+  undos.offer_recording,
   playbill.put_on_stage,
 ]
 
 claim never uses Storage.set except [
   trunk.save_take,
   trunk.save_cast,
-  trunk.swap_recording,
+  trunk.swap_or_say_why,
   trunk.save_arrangement,
   Storage.set_file,
 ]
@@ -85,10 +85,10 @@ claim never uses Troupe.cancel_recording except [
 claim never uses stage.put_away except [basket.Tile]
 claim never uses recorder.finish except [recorder.start_or_finish, recorder.finish_when_full]
 claim never uses recorder.erase except [prompter.Playback]
-claim never uses recorder.offer_undo except [recorder.finish, recorder.erase]
+claim never uses undos.offer_recording except [recorder.finish, recorder.erase]
 
 // No Undo is offered but by the code that keeps them in order.
-claim never uses toasts.show_with_button except [undos.asks_to_undo]
+claim never uses toasts.show_with_button except [undos.is_accepted]
 
 // Only a puppet's own button in the basket can take the keys from a performer.
 claim never uses stage.choose except [basket.Tile, hands.catch_hold]

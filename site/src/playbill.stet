@@ -4,20 +4,15 @@ import widgets/toasts
 import ./house
 import ./motion/show { Act }
 import ./recorder
-import ./rules/animal { Animal }
-import ./rules/keepsake { recording_of }
-import ./rules/offers { Thing }
-import ./rules/running_order { Label, max_scenes, moved, rank_at_end }
+import ./rules/running_order { Label, moved, rank_at_end }
 import ./rules/scene { read_seconds }
 import ./scene_dock { save_label, save_scene, scene_of }
 import ./stage
 import ./trunk
-import ./undos { asks_to_undo }
+import ./undos
 
 // During a take, scenes can't be kept, replaced, put on stage or played.
 pub live is_stage_free = not scene_dock.is_loading and recorder.performer is none
-
-live is_full = scene_dock.entries.size >= max_scenes
 
 // It's none if the scene has gone, which another tab may have done.
 pub fn place_of(id: Str) -> Size? { scene_dock.entries.find_where(entry => entry.id == id) }
@@ -30,7 +25,7 @@ pub fn name_of(id: Str) -> Text {
 pub fn keep() {
   if not @is_stage_free { return }
   place = scene_dock.entries.size
-  if @is_full {
+  if scene_dock.is_full {
     toasts.show("The playbill holds twelve scenes. Remove or replace one first.", kind: :warning)
     return
   }
@@ -71,72 +66,30 @@ pub fn move(id: Str, to: Int) {
   }
 }
 
-pub action remove(id: Text) {
-  overlap if running
-
+pub fn remove(id: Str) {
   removed = scene_of(id) else return
   label = copy scene_dock.entries[place_of(id) else return].label
   name = name_of(id)
   save_scene(id, none)
   save_label(id, none)
-  var notice = "“{name}” was removed."
-  loop {
-    if not await asks_to_undo(notice, "removing “{name}”", [:scene(id)]) { return }
-    if not @is_full { break }
-    notice = "The playbill holds twelve scenes. Remove one to get “{name}” back."
-  }
-
-  if scene_of(id) is none {
-    save_label(id, label)
-    save_scene(id, removed)
-  }
+  undos.offer_for_remove(id, name, label, removed)
 }
 
-pub action replace_by_stage(id: Text) {
-  overlap if running
-
+pub fn replace_by_stage(id: Str) {
   if not @is_stage_free { return }
   earlier = scene_of(id) else return
-  (later, name) = (stage.as_scene(), name_of(id))
+  later = stage.as_scene()
   save_scene(id, copy later)
-  notice = "“{name}” was replaced by the stage."
-  if not await asks_to_undo(notice, "replacing “{name}”", [:scene(id)]) { return }
-
-  // Undo mustn't lose what has been kept since, in this tab or another.
-  if scene_of(id) == later {
-    save_scene(id, earlier)
-  } else {
-    toasts.show("“{name}” has been replaced or removed since, so that can’t be undone.")
-  }
+  undos.offer_for_replace(id, name_of(id), earlier, later)
 }
 
-pub action put_on_stage(id: Text) {
-  overlap if running
-
+pub fn put_on_stage(id: Str) {
   if not @is_stage_free { return }
   scene = scene_of(id) else return
-  earlier_stage = copy stage.arrangement
-  earlier_recordings = trunk.save_cast(scene)
+  earlier = copy stage.arrangement
+  swaps = trunk.save_cast(scene)
   stage.rearrange(scene.arrangement)
-  changed = Animal.all.filter(animal => {
-    scene.casts(animal)
-      and recording_of(scene.performances, animal) != recording_of(earlier_recordings, animal)
-  })
-
-  name = name_of(id)
-  things = changed.map(animal => Thing.recording(animal)) + [Thing.stage]
-  if not await asks_to_undo("“{name}” was put on stage.", "putting “{name}” on stage", things) {
-    return
-  }
-
-  for animal in changed {
-    given = recording_of(scene.performances, animal)
-    _ = recorder.swap(animal, given, recording_of(earlier_recordings, animal))
-  }
-
-  // The recordings are safe by now, and the rest would spoil a take that's being made.
-  await until recorder.performer is none
-  stage.rearrange(earlier_stage)
+  undos.offer_for_put_on_stage(name_of(id), earlier, swaps)
 }
 
 // The show has its own copy of the scenes, so nothing that's done to the playbill disturbs it.

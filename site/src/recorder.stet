@@ -1,20 +1,17 @@
-// Making, erasing and bringing back recordings.
-import widgets/toasts
+// Making and erasing recordings.
 import ./rules/animal { Animal }
-import ./rules/recording { Recording }
+import ./rules/keepsake { Swap }
 import ./stage
 import ./trunk
-import ./undos { asks_to_undo, undo_time }
+import ./undos
 
 // Whose recording is being made, from the start of the count-in.
 pub live performer = stage.theater.troupe.draft?.animal
 pub live is_counting_in = @performer is not none and stage.theater.troupe.tick < 0
 
-const until_dismissed = 0s
-
 pub fn start_or_finish() {
   if @performer is not none {
-    finish(undo_time)
+    finish()
   } else if stage.chosen is some(animal) {
     stage.start_recording(animal)
   }
@@ -23,52 +20,19 @@ pub fn start_or_finish() {
 task finish_when_full {
   run while stage.theater.troupe.is_draft_full()
 
-  // A take that runs out may have been started by a stray key, with nobody watching.
-  finish(until_dismissed)
+  finish(has_run_out: true)
 }
 
-fn finish(offer_time: Duration) {
+fn finish(has_run_out: Bool = false) {
   animal = stage.finish_recording() else return
-  latest = stage.theater.troupe.puppet(animal).recording
-  replaced = trunk.save_take(animal, latest) else return
-  notice = "{animal.title}’s last recording was replaced."
-  offer_undo(notice, "{animal.title}’s new take", offer_time, animal, replaced, latest)
+  later = stage.theater.troupe.puppet(animal).recording
+  earlier = trunk.save_take(animal, later) else return
+  undos.offer_for_take(Swap { animal, earlier, later }, has_run_out)
 }
 
 pub fn erase(animal: Animal) {
-  erased = copy (stage.theater.troupe.puppet(animal).recording else return)
-  is_erased = swap(animal, copy erased, none)
+  earlier = copy (stage.theater.troupe.puppet(animal).recording else return)
+  is_erased = trunk.swap_or_say_why(animal, copy earlier, none)
   stage.load_recording(animal)
-  if is_erased {
-    notice = "{animal.title}’s recording was erased."
-    offer_undo(notice, "erasing {animal.title}’s recording", undo_time, animal, erased, none)
-  }
-}
-
-action offer_undo(
-  notice: Text,
-  deed: Text,
-  time: Duration,
-  animal: Animal,
-  earlier: Recording,
-  later: Recording?,
-) {
-  overlap if running
-
-  if not await asks_to_undo(notice, deed, [:recording(animal)], time: time) { return }
-  _ = swap(animal, later, copy earlier)
-
-  // Putting it on stage starts the performance over, which would spoil a take that's being made.
-  await until @performer is none
-  stage.load_recording(animal)
-}
-
-// Changes what's saved, unless a newer recording has been made meanwhile, in this tab or another.
-pub fn swap(animal: Animal, given_up: Recording?, latest: Recording?) -> Bool {
-  is_swapped = trunk.swap_recording(animal, given_up, latest)
-  if not is_swapped {
-    toasts.show("{animal.title} has a newer recording, so that one stays.")
-  }
-
-  is_swapped
+  if is_erased { undos.offer_for_erase(Swap { animal, earlier, later: none }) }
 }

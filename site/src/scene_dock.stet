@@ -2,7 +2,7 @@
 // in its database. Each has a record to itself, so that neither another tab's save nor damage to
 // another scene can lose it.
 import storage
-import ./rules/running_order { Label, running_order }
+import ./rules/running_order { Label, max_scenes, running_order }
 import ./rules/scene { Scene }
 
 // Both are by the scene's id.
@@ -15,6 +15,7 @@ pub live is_unsaved = @scenes.has_failed or @labels.has_failed
 pub live damaged_count = @scenes.unreadable.size
 
 pub live entries = if @is_loading { [] } else { running_order(@scenes.all.keys(), @labels.all) }
+pub live is_full = @entries.size >= max_scenes
 pub live glimpses = Map.of(@scenes.all.keys(), id => (copy id, @scenes.all[id].glimpse()))
 
 pub fn scene_of(id: Str) -> Scene? { @scenes.all.get(id) }

@@ -1,9 +1,10 @@
 // Keeps the show in the browser. The recordings have a slot to themselves, and are saved a puppet
 // at a time, so that moving a lamp or recording someone else in another tab can't lose one.
 import storage
+import widgets/toasts
 import ./rules/animal { Animal }
 import ./rules/keepsake {
-  Arrangement, Performance, keep_recording, opening_performances, read_arrangement,
+  Arrangement, Performance, Swap, keep_recording, opening_performances, read_arrangement,
   read_performances, recording_of,
 }
 import ./rules/recording { Recording }
@@ -31,17 +32,23 @@ pub fn save_take(animal: Animal, latest: Recording?) -> Recording? {
   })
 }
 
-// Gives a scene's cast their recordings from it. Returns what everyone had before, which may have
-// come from another tab.
-pub fn save_cast(scene: Scene) -> List<Performance> {
+// Gives a scene's cast their recordings from it. Returns those that it altered, whose earlier ones
+// may have come from another tab.
+pub fn save_cast(scene: Scene) -> List<Swap> {
   @performance_slot.change(kept => {
-    before = copy kept
+    swaps = scene.swaps_in(kept)
     scene.hand_out(edit kept)
-    before
+    swaps
   })
 }
 
-// Returns false, and changes nothing, if the puppet's saved recording isn't the one given up.
-pub fn swap_recording(animal: Animal, given_up: Recording?, latest: Recording?) -> Bool {
-  @performance_slot.change(kept => keep_recording(edit kept, animal, given_up, latest))
+// If the puppet's saved recording isn't the one given up, a newer one has been made, in this tab or
+// another. Then this changes nothing, says so in a notice, and returns false.
+pub fn swap_or_say_why(animal: Animal, given_up: Recording?, latest: Recording?) -> Bool {
+  is_swapped = @performance_slot.change(kept => keep_recording(edit kept, animal, given_up, latest))
+  if not is_swapped {
+    toasts.show("{animal.title} has a newer recording, so that one stays.")
+  }
+
+  is_swapped
 }

@@ -19,6 +19,9 @@ pub data Arrangement is Json {
 
 pub data Performance is Json { animal: Animal, recording: Recording }
 
+// A change to one puppet's own recording.
+pub data Swap { animal: Animal, earlier: Recording?, later: Recording? }
+
 pub fn opening_performances() -> List<Performance> {
   [Performance { animal: :dragon, recording: dragon_dance() }]
 }

@@ -3,7 +3,7 @@ import json { Json }
 import unicode
 import ../leather/scenery { Scenery }
 import ./animal { Animal }
-import ./keepsake { Arrangement, Performance, Place, gather_troupe, places_of, recording_of }
+import ./keepsake { Arrangement, Performance, Place, Swap, gather_troupe, places_of, recording_of }
 import ./lamps { Lamps }
 import ./recording { ticks_per_second }
 import ./troupe { Troupe }
@@ -45,6 +45,14 @@ pub fn Scene.hand_out(self, edit saved: List<Performance>) {
 
   saved.retain(kept => not @casts(kept.animal))
   saved.append(@performances.filter(kept => @casts(kept.animal)))
+}
+
+// The recordings that `hand_out` would alter.
+pub fn Scene.swaps_in(self, saved: [Performance]) -> List<Swap> {
+  Animal.all.filter(animal => @casts(animal)).filter_map(animal => {
+    (earlier, later) = (recording_of(saved, animal), recording_of(@performances, animal))
+    if earlier == later { none } else { Swap { animal, earlier, later } }
+  })
 }
 
 // How long a scene is asked to play.
