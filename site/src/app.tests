@@ -1,7 +1,7 @@
 import test_tabs { BrowserTab, css, wait }
 import ./audience {
-  drag_shadow, expect_all_in_sight, keep_scene, light_at, open_by_touch, open_theater, pixel,
-  red_at, screen,
+  cut_off, drag_shadow, expect_all_in_sight, keep_scene, light_at, open_by_touch, open_theater,
+  pixel, red_at, screen,
 }
 
 with test_tabs
@@ -51,12 +51,6 @@ test "with the lights down, the frame and the buttons fit a phone on its side, a
   expect_all_in_sight(tab, width, height)
 }
 
-fn is_in_window(tab: BrowserTab, target: Str, width: Int, height: Int) -> Bool {
-  tab.bounding_boxes(target).all(box => {
-    0.0 <= box.x <= F64(width) - box.width and 0.0 <= box.y <= F64(height) - box.height
-  })
-}
-
 // Swipes up from a point of the window, and returns how far the page scrolled.
 fn swipe_from(tab: BrowserTab, x: F64, y: F64) -> F64 {
   page = tab.bounding_box(css("main"))
@@ -73,7 +67,7 @@ test "on a phone on its side, Put on stage shows the screen and its buttons, and
   keep_scene(tab)
   tab.tap("Put Scene 1 on stage")
   for target in [screen(), "Record Hare", "Pause"] {
-    expect is_in_window(tab, target, width, height)
+    expect cut_off(tab.bounding_boxes(target), width, height) == []
   }
 
   before = tab.bounding_box(screen())
@@ -102,7 +96,7 @@ test "in windows of all shapes, the screen fits with its buttons, and leaves a t
     tab.press_in("Put Scene 1 on stage", "enter")
     tab.click("Dismiss")
     cloth = tab.bounding_box(screen())
-    fits = [screen(), css(".prompter button")].all(it => is_in_window(tab, it, width, height))
+    fits = cut_off([cloth] + tab.bounding_boxes(css(".prompter button")), width, height).is_empty()
     has_room = F64(width) - cloth.width > 120.0 or F64(height) - cloth.height > 120.0
     if not (fits and has_room) { cramped.push((width, height)) }
   }

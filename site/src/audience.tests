@@ -1,11 +1,14 @@
 // Helpers for the page tests. Places on the screen are in millimeters from its middle.
 import json
-import test_tabs { BrowserTab, TestColor, becomes_true, css, open_blank_tab, open_tab, wait }
+import test_tabs {
+  BoundingBox, BrowserTab, TestColor, becomes_true, css, open_blank_tab, open_tab, role, wait,
+}
 import ./rules/keepsake { Arrangement, Performance, Place }
 import ./rules/recording { Recording }
 import ./rules/rods { Rods }
 import ./rules/running_order { Label }
 import ./rules/scene { Scene }
+import ./rules/vector { Vector }
 
 pub fn screen() -> Text { css("#screen") }
 
@@ -41,9 +44,14 @@ pub fn open_saved(arrangement: Arrangement, performances: List<Performance> = []
   tab
 }
 
-pub fn pixel(tab: BrowserTab, x: Int, y: Int) -> (F64, F64) {
-  zoom = tab.bounding_box(screen()).width / 1600.0
-  (F64(x + 800) * zoom, F64(y + 450) * zoom)
+// Where a place on the screen is, in any picture of it that fills `box`.
+pub fn pixel_in(box: BoundingBox, spot: Vector) -> (F64, F64) {
+  zoom = box.width / 1600.0
+  ((spot.x + 800.0) * zoom, (spot.y + 450.0) * zoom)
+}
+
+pub fn pixel(tab: BrowserTab, x: Int, y: Int, picture: Str = screen()) -> (F64, F64) {
+  pixel_in(tab.bounding_box(picture), Vector(F64(x), F64(y)))
 }
 
 pub fn point(tab: BrowserTab, x: Int, y: Int) {
@@ -78,17 +86,30 @@ pub fn light_at(tab: BrowserTab, x: Int, y: Int) -> Light {
 // Nearly all of the red comes from the amber lamp. It's over 200 in full light, and 20 in none.
 pub fn red_at(tab: BrowserTab, x: Int, y: Int) -> Int { color_on_cloth(tab, x, y).r }
 
+// The red of a scene's picture, at a place on its screen.
+pub fn red_in_picture(tab: BrowserTab, name: Str, x: Int, y: Int) -> Int {
+  picture = role(:img, "The opening of {name}")
+  (across, down) = pixel(tab, x, y, picture: picture)
+  tab.color_at(picture, across, down).r
+}
+
+// Those of the boxes that aren't wholly in a window of this size.
+pub fn cut_off(boxes: [BoundingBox], width: Int, height: Int) -> List<BoundingBox> {
+  boxes.filter(box => {
+    box.x < 0.0 or box.y < 0.0 or box.x + box.width > F64(width) or box.y + box.height > F64(height)
+  })
+}
+
 // The frame and every control are wholly in the window, and no control is over the frame.
 pub fn expect_all_in_sight(tab: BrowserTab, width: Int, height: Int) {
   frame = tab.bounding_box(css(".proscenium"))
   controls = tab.bounding_boxes(css("button, select, input"))
   expect controls.filter(box => box.overlaps(frame)) == []
-  cut_off = (controls + [frame]).filter(box => {
-    box.x < 0.0 or box.y < 0.0 or box.x + box.width > F64(width) or box.y + box.height > F64(height)
-  })
-
-  expect cut_off == []
+  expect cut_off(controls + [frame], width, height) == []
 }
+
+// Who is on stage, as in "Hare on stage" or "Dragon recorded".
+pub fn cast_in(tab: BrowserTab) -> List<Text> { tab.texts(css(".on-stage")) }
 
 // Keeps the stage as the last scene.
 pub fn keep_scene(tab: BrowserTab, title: Str = "") {
@@ -115,7 +136,8 @@ pub fn playbill_in(tab: BrowserTab) -> List<Text> {
   })
 }
 
-// The two scenes of the ticket's first case.
+// The first is "The dragon comes", with its dance. The second has no title, and a giant Hare alone
+// in the palace.
 pub fn open_two_scenes() -> BrowserTab {
   tab = open_first_visit()
   keep_scene(tab, title: "The dragon comes")

@@ -1,14 +1,14 @@
 import json
 import test_tabs { BrowserTab, css, role, wait }
 import ./audience {
-  color_on_cloth, drag_shadow, enter_seconds, expect_all_in_sight, fox_scene, keep_scene, light_at,
-  open_first_visit, open_playbill, open_theater, open_two_scenes, playbill_in, point, red_at,
-  saved_in, saved_scene, screen, undo,
+  cast_in, color_on_cloth, drag_shadow, enter_seconds, expect_all_in_sight, fox_scene, keep_scene,
+  light_at, open_first_visit, open_playbill, open_theater, open_two_scenes, playbill_in, point,
+  red_at, saved_in, saved_scene, screen, undo,
 }
-import ./rules/keepsake { Arrangement, Performance, Place, opening_performances }
+import ./rules/keepsake { Arrangement, Performance, Place }
 import ./rules/lamps { Lamps }
 import ./rules/recording { Recording }
-import ./rules/scene { Scene }
+import ./rules/scene { Scene, opening_scene }
 
 with test_tabs
 
@@ -23,10 +23,6 @@ fn glance(tab: BrowserTab) -> List<Int> {
 
 fn is_alike(seen: [Int], expected: [Int]) -> Bool {
   every at, level in seen { (level - expected[at]).abs() <= 6 }
-}
-
-fn opening_scene() -> Scene {
-  Scene { arrangement: Arrangement { scenery: :bare }, performances: opening_performances() }
 }
 
 test "a show plays each scene after its title, ends, and gives back the stage" {
@@ -57,7 +53,7 @@ test "a show plays each scene after its title, ends, and gives back the stage" {
   }
 
   tab.press("escape")
-  expect tab.texts(css(".on-stage")) == ["Hare on stage"] and tab.value("Scenery") == "sea"
+  expect cast_in(tab) == ["Hare on stage"] and tab.value("Scenery") == "sea"
   expect tab.is_focused("Play show")
 
   tab.click("Play from here: Scene 2")
@@ -111,7 +107,7 @@ test "a free puppet can jostle in a show, where nothing is recorded and nothing 
     tab.click("Stop")
     wait(0.4s)
     expect (light_at(tab, 595, -200), light_at(tab, -600, -200)) == (:neither, :both)
-    expect tab.texts(css(".on-stage")) == ["Hare on stage", "Dragon on stage"]
+    expect cast_in(tab) == ["Hare on stage", "Dragon on stage"]
     expect tab.is_visible("Record Hare") and saved_in(tab) == []
     expect tab.stored(:local, "arrangement") == stage_before
   }
@@ -142,7 +138,7 @@ test "a pause holds a title for as long as it's wanted" {
 test "the keys work a show's free puppet, and leaving or reloading gives back the same stage" {
   set_time_limit(120s)
   way_out = each("escape", "reload")
-  tab = open_playbill([opening_scene()])
+  tab = open_playbill([opening_scene(scenery: :bare)])
   for button in ["Put Hare away", "Fox", "Put Dragon away"] { tab.click(button) }
   (page_before, stage_before) = (tab.screen(), tab.stored(:local, "arrangement"))
   tab.press_in("Play show", "enter")
@@ -152,13 +148,14 @@ test "the keys work a show's free puppet, and leaving or reloading gives back th
   expect tab.texts(css("button")) == ["Sound", "Help", "Pause", "Stop", "Hare"]
   expect tab.count(css("select, input")) == 1
   if way_out == "reload" { tab.reload() } else { tab.press(way_out) }
-  expect playbill_in(tab) == ["Scene 1, 9.9 s"] and saved_scene(tab, 0) == opening_scene()
+  expect playbill_in(tab) == ["Scene 1, 9.9 s"]
+    and saved_scene(tab, 0) == opening_scene(scenery: :bare)
   expect tab.screen() == page_before and tab.stored(:local, "arrangement") == stage_before
 }
 
 test "a finger that's still down when the show is left has let go" {
   set_time_limit(120s)
-  tab = open_playbill([opening_scene()])
+  tab = open_playbill([opening_scene(scenery: :bare)])
   stage_before = tab.stored(:local, "arrangement")
   tab.click("Play show")
   wait(2.4s)
@@ -188,13 +185,13 @@ test "an Undo that's pressed during a show acts on the stage behind it" {
   wait(2.4s)
   expect tab.name_of(screen()) == "The cotton screen, with 2 shadows"
   tab.click("Stop")
-  expect tab.texts(css(".on-stage")) == ["Hare on stage", "Dragon recorded"]
+  expect cast_in(tab) == ["Hare on stage", "Dragon recorded"]
 }
 
 test "a show fits a phone either way up, and a finger can start and stop it" {
   set_time_limit(120s)
   (width, height) = each((844, 390), (360, 740))
-  tab = open_playbill([opening_scene()])
+  tab = open_playbill([opening_scene(scenery: :bare)])
   tab.type("Title of scene 1", "W".repeat(40))
   tab.resize(width, height)
   expect not tab.overflows_horizontally(css("html"))
@@ -315,7 +312,7 @@ test "Seconds doesn't come on stage with its scene" {
 test "a playbill that was saved before there were Seconds plays as it did" {
   set_time_limit(180s)
   tab = open_first_visit()
-  tab.store_file("scenes/b", json.encode(opening_scene()))
+  tab.store_file("scenes/b", json.encode(opening_scene(scenery: :bare)))
   tab.store_file("labels/b", `{"title":"The dragon comes","rank":1799000000000}`)
   tab.store_file("scenes/a", `{"arrangement":{"places":[{"animal":"hare"}]},"performances":[]}`)
   tab.store_file("labels/a", `{"title":"","rank":1799000009000}`)

@@ -2,8 +2,9 @@ import json
 import random
 import test_tabs { BrowserTab, css, role, wait }
 import ./audience {
-  dismiss, enter_seconds, fox_scene, keep_scene, open_first_visit, open_playbill, open_theater,
-  open_two_scenes, playbill_in, record, saved_in, saved_lengths, saved_scene, undo,
+  cast_in, dismiss, enter_seconds, fox_scene, keep_scene, open_first_visit, open_playbill,
+  open_theater, open_two_scenes, playbill_in, record, red_in_picture, saved_in, saved_lengths,
+  saved_scene, undo,
 }
 
 with test_tabs
@@ -15,13 +16,6 @@ test "kept scenes are listed with their titles and lengths, after a reload too" 
     expect playbill_in(tab) == ["The dragon comes, 9.9 s", "Scene 2, 5.0 s"]
     tab.reload()
   }
-}
-
-// The red of a scene's picture, at a place on its screen.
-fn red_in_picture(tab: BrowserTab, name: Str, x: Int, y: Int) -> Int {
-  picture = role(:img, "The opening of {name}")
-  zoom = tab.bounding_box(picture).width / 1600.0
-  tab.color_at(picture, F64(x + 800) * zoom, F64(y + 450) * zoom).r
 }
 
 test "a scene's picture shows its opening, whenever it was kept" {
@@ -326,7 +320,7 @@ test "a scene that's put on stage gives its cast their recordings, and Undo give
   recorded = saved_in(tab)
 
   tab.press_in("Put Scene 1 on stage", "enter")
-  expect tab.texts(css(".on-stage")) == ["Hare on stage", "Dragon recorded"]
+  expect cast_in(tab) == ["Hare on stage", "Dragon recorded"]
   expect tab.texts("Fox") == ["Fox in basket, recorded"]
   expect saved_lengths(tab) == ["Fox 4.0", "Dragon 9.9"]
     and tab.texts(role(:timer)) == ["0.0 of 9.9 s"]
@@ -334,7 +328,7 @@ test "a scene that's put on stage gives its cast their recordings, and Undo give
 
   undo(tab, "“Scene 1” was put on stage.")
   for _ in 0..2 {
-    expect tab.texts(css(".on-stage")) == ["Fox recorded", "Hare recorded", "Dragon recorded"]
+    expect cast_in(tab) == ["Fox recorded", "Hare recorded", "Dragon recorded"]
     expect saved_lengths(tab) == ["Fox 4.0", "Hare 2.0", "Dragon 3.0"] and saved_in(tab) == recorded
     expect tab.value("Scenery") == "palace" and not tab.is_checked("Silver lamp")
     expect playbill_in(tab) == ["Scene 1, 9.9 s"]
@@ -347,7 +341,7 @@ test "a scene stays as it was kept while it's reworked on stage" {
   tab = open_playbill([fox_scene(1)])
   tab.click("Put Scene 1 on stage")
   tab.reload()
-  expect tab.texts(css(".on-stage")) == ["Fox recorded"]
+  expect cast_in(tab) == ["Fox recorded"]
   tab.click("Erase Fox’s recording")
   record(tab, "Fox", 0.4s)
   expect saved_scene(tab, 0) == fox_scene(1) and playbill_in(tab) == ["Scene 1, 0.1 s"]
@@ -370,7 +364,7 @@ test "undoing Put on stage waits for a take, and keeps it" {
   }
 
   expect saved_lengths(tab) == ["Fox 0.4", "Dragon 9.9"]
-  expect tab.texts(css(".on-stage")) == ["Hare on stage", "Dragon recorded"]
+  expect cast_in(tab) == ["Hare on stage", "Dragon recorded"]
 }
 
 test "if two tabs each keep a twelfth scene at the same moment, both stay, and can be moved" {

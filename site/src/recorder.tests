@@ -1,5 +1,5 @@
 import test_tabs { BrowserTab, css, role, wait }
-import ./audience { drag_shadow, light_at, open_theater, screen }
+import ./audience { cast_in, drag_shadow, light_at, open_theater, screen }
 
 with test_tabs
 
@@ -91,7 +91,7 @@ test "Undo waits for another puppet's recording, and then both are kept" {
   wait(0.4s)
   expect timer(tab) == "0.8 of 30.0 s"
   tab.click("Finish")
-  expect tab.texts(css(".on-stage")) == ["Hare recorded", "Dragon recorded"]
+  expect cast_in(tab) == ["Hare recorded", "Dragon recorded"]
 }
 
 test "a recording plays at one speed at any frame rate, and waits while the tab is hidden" {
@@ -122,7 +122,7 @@ test "a recording that's left running finishes by itself" {
   tab.click("Record Hare")
   wait(33.4s)
   expect timer(tab) == "0.0 of 30.0 s"
-  expect tab.texts(css(".on-stage")) == ["Hare recorded"]
+  expect cast_in(tab) == ["Hare recorded"]
 }
 
 test "catching a recorded shadow by mistake leaves the keys with the performer" {

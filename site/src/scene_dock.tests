@@ -1,6 +1,6 @@
 // The playbill as it's saved in the browser.
-import test_tabs { css }
-import ./audience { open_first_visit, playbill_in }
+import test_tabs
+import ./audience { cast_in, open_first_visit, playbill_in }
 
 with test_tabs
 
@@ -26,7 +26,7 @@ test "a saved stage, recordings and playbill open as they were, and are saved in
   tab.store_file("labels/b", `{"title":"Dawn","rank":1799000009000}`)
   tab.reload()
   expect playbill_in(tab) == ["Dusk, 7.0 s", "Dawn, 0.1 s"]
-  expect tab.texts(css(".on-stage")) == ["Fox recorded", "Hare on stage"]
+  expect cast_in(tab) == ["Fox recorded", "Hare on stage"]
   expect tab.value("Scenery") == "sea" and tab.value("Distance from the screen") == "610"
 
   for button in ["Fox", "Erase Fox’s recording", "Put Dusk on stage", "Remove Dawn"] {

@@ -1,6 +1,6 @@
 import json
-import test_tabs { BrowserTab, css, open_blank_tab, role, wait }
-import ./audience { drag_shadow, light_at, open_saved, open_theater, saved_in }
+import test_tabs { BrowserTab, open_blank_tab, role, wait }
+import ./audience { cast_in, drag_shadow, light_at, open_saved, open_theater, saved_in }
 import ./rules/keepsake { Place }
 import ./rules/rods { Rods }
 
@@ -15,7 +15,7 @@ test "the stage is as it was left after a reload" {
   drag_shadow(tab, (395, -100), (595, -200))
   wait(0.4s)
   tab.reload()
-  expect tab.texts(css(".on-stage")) == ["Hare on stage", "Rooster on stage", "Dragon on stage"]
+  expect cast_in(tab) == ["Hare on stage", "Rooster on stage", "Dragon on stage"]
   expect tab.is_checked("Brass lamp") and not tab.is_checked("Silver lamp")
   expect tab.value("Scenery") == "bare"
   expect light_at(tab, 595, -200) == :neither
@@ -32,7 +32,7 @@ test "a recording outlasts a reload, and what another tab does meanwhile" {
   tab.click("Finish")
   other.click("Erase Dragon’s recording")
   tab.reload()
-  expect tab.texts(css(".on-stage")) == ["Hare recorded", "Dragon on stage"]
+  expect cast_in(tab) == ["Hare recorded", "Dragon on stage"]
   expect tab.texts(role(:timer)) == ["0.0 of 0.4 s"]
 }
 
@@ -41,7 +41,7 @@ test "a damaged save gives the opening scene" {
   tab.store(:local, "performances", `[{"animal":"fox","recording":{"frames":[]}}]`)
   tab.store(:local, "arrangement", `{"places":[{"animal":"fox","rods":{"depth":1050}}]}`)
   tab.visit("/")
-  expect tab.texts(css(".on-stage")) == ["Hare on stage", "Dragon recorded"]
+  expect cast_in(tab) == ["Hare on stage", "Dragon recorded"]
 }
 
 // Fox's lasts a tenth of a second, Hare's two tenths, and so on.
@@ -125,7 +125,7 @@ test "one damaged recording costs none of the others" {
   tab.store(:local, "performances", damaged)
   tab.visit("/")
   tab.set_frame_rate(5)
-  expect tab.texts(css(".on-stage")) == ["Hare recorded", "Dragon recorded"]
+  expect cast_in(tab) == ["Hare recorded", "Dragon recorded"]
 
   tab.click("Erase Hare’s recording")
   expect saved_in(tab) == one_for_each()[2..]
@@ -167,7 +167,7 @@ test "a recording that couldn't be saved can be erased and brought back, and is 
   tab.click("Finish")
   expect tab.is_visible("Your changes couldn't be saved on this device.")
   tab.click("Erase Hare’s recording")
-  expect tab.texts(css(".on-stage")) == ["Hare on stage"]
+  expect cast_in(tab) == ["Hare on stage"]
 
   tab.set_storage_full(false)
   for key in ["f8", "enter"] { tab.press(key) }  // That's the newest Undo.
@@ -181,7 +181,7 @@ test "an Undo that's pressed during another puppet's take outlasts a reload" {
   }
 
   tab.reload()
-  expect tab.texts(css(".on-stage")) == ["Hare on stage", "Dragon recorded"]
+  expect cast_in(tab) == ["Hare on stage", "Dragon recorded"]
 }
 
 test "whatever is going on, Undo saves the recording at once, and the stage has it afterward" {
@@ -200,7 +200,7 @@ test "whatever is going on, Undo saves the recording at once, and the stage has 
   tab.click("Undo")
   expect saved_in(tab) == one_for_each()
   tab.click(after_undo)
-  expect tab.texts(css(".on-stage")) == ["Hare recorded", "Dragon recorded"]
+  expect cast_in(tab) == ["Hare recorded", "Dragon recorded"]
 }
 
 test "a recording that a stray R has replaced can be had back, even if nobody was watching" {
@@ -245,7 +245,7 @@ test "a puppet that's brought on just before a reload is still there" {
   tab = open_theater()
   tab.click("Fox")
   tab.reload()
-  expect tab.texts(css(".on-stage")) == ["Fox on stage", "Hare on stage", "Dragon recorded"]
+  expect cast_in(tab) == ["Fox on stage", "Hare on stage", "Dragon recorded"]
 }
 
 test "each kind of change to the stage is there after a reload that comes at once" {

@@ -2,8 +2,8 @@ import json
 import random
 import test_tabs { BrowserTab, css, role, wait }
 import ./audience {
-  dismiss, fox_scene, keep_scene, open_first_visit, open_playbill, playbill_in, record, saved_in,
-  saved_lengths, saved_scene, undo,
+  cast_in, dismiss, fox_scene, keep_scene, open_first_visit, open_playbill, playbill_in, record,
+  saved_in, saved_lengths, saved_scene, undo,
 }
 import ./rules/keepsake { Arrangement, Performance, Place }
 import ./rules/recording { Recording }
@@ -44,7 +44,7 @@ test "of two scenes that were put on stage, the later is undone first, and no ta
   undo(tab, "“A” was put on stage.")
   for _ in 0..2 {
     expect saved_lengths(tab) == ["Hare 15.0", "Dragon 9.9"] and saved_in(tab) == recorded
-    expect tab.texts(css(".on-stage")) == ["Fox on stage", "Hare recorded"]
+    expect cast_in(tab) == ["Fox on stage", "Hare recorded"]
     tab.reload()
   }
 }
@@ -87,7 +87,7 @@ test "undoing Replace waits for a later Replace or Remove of that scene" {
 
 fn cast_of_a(tab: BrowserTab) -> List<Text> {
   tab.press_in("Put A on stage", "enter")
-  tab.texts(css(".on-stage"))
+  cast_in(tab)
 }
 
 test "Undos of unrelated things work at once, in either order" {
@@ -155,7 +155,7 @@ test "two Undos of Put on stage that are pressed during a take bring back the fi
 
   for name in ["Scene 1", "Scene 2", "Scene 1"] { undo(tab, "“{name}” was put on stage.") }
   tab.click("Cancel")
-  expect tab.texts(css(".on-stage")) == ["Hare on stage", "Dragon recorded"]
+  expect cast_in(tab) == ["Hare on stage", "Dragon recorded"]
   expect saved_lengths(tab) == ["Dragon 9.9"]
 }
 
@@ -241,7 +241,7 @@ test "in whatever order the Undos are pressed, every take and scene comes back" 
 
   expect offers_in(tab) == [] and saved_in(tab) == own
   expect saved_scene(tab, 0) == scenes[0] and saved_scene(tab, 1) == scenes[1]
-  expect tab.texts(css(".on-stage")) == ["Fox recorded", "Hare recorded"]
+  expect cast_in(tab) == ["Fox recorded", "Hare recorded"]
   expect tab.value("Scenery") == "sea"
 }
 
@@ -259,7 +259,7 @@ test "once a later Replace's notice has gone, the earlier one can't be undone" {
   expect tab.is_visible("“Scene 1” has been replaced or removed since, so that can’t be undone.")
   expect playbill_in(tab) == ["Scene 1, 5.0 s"]
   tab.press_in("Put Scene 1 on stage", "enter")
-  expect tab.texts(css(".on-stage")) == ["Fox on stage", "Hare on stage"]
+  expect cast_in(tab) == ["Fox on stage", "Hare on stage"]
 }
 
 test "undoing Erase doesn't wait for a Put on stage that left that recording alone" {
@@ -273,7 +273,7 @@ test "undoing Erase doesn't wait for a Put on stage that left that recording alo
   expect offers_in(tab) == ["“Scene 1” was put on stage."]
   expect tab.texts("Fox") == ["Fox in basket, recorded"]
   undo(tab, "“Scene 1” was put on stage.")
-  expect tab.texts(css(".on-stage")) == ["Fox recorded", "Hare on stage", "Dragon recorded"]
+  expect cast_in(tab) == ["Fox recorded", "Hare on stage", "Dragon recorded"]
   expect saved_lengths(tab) == ["Fox 2.0", "Dragon 9.9"] and saved_in(tab) == recorded
 }
 

@@ -1,3 +1,6 @@
+// Every test that needs the figures shares these. They're in the order of `Animal.all`.
+pub const figures = Animal.all.map(cut_figure)
+
 test "every hole is inside its piece" {
   for part in cut_figure(each(Animal.all)).parts {
     corners = part.cutout.holes.flat_map(hole => hole.corners)

@@ -1,9 +1,7 @@
-import ../animals/basket { cut_figure }
+import ../animals/basket { figures }
 import ../rules/recording { Recording }
 import ../rules/rods { Turn }
 import ../rules/troupe { Troupe }
-
-const figures = Animal.all.map(cut_figure)
 
 test "sliding toward the lamps keeps the face on its ray from a lamp that's lit" {
   var theater = Theater(figures, Troupe(_ => Rods { x: 460, y: -10 }))

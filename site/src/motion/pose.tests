@@ -1,11 +1,19 @@
-import ../animals/basket { cut_figure }
+import ../animals/basket { figures }
 import ../animals/monkey { monkey }
-import ../rules/animal { Animal }
 
-const figures = Animal.all.map(cut_figure)
 const at_rest = Pose(monkey(), Rods {})
 
 fn dangling_hand(pose: Pose) -> Limb { pose.limbs[pose.limbs.size - 1] }
+
+// How far the tip of a limb is from itself in another pose, at the most.
+pub fn furthest_limb(pose: Pose, other: Pose) -> F64 {
+  var furthest = 0.0
+  for number, limb in pose.limbs {
+    furthest = max(furthest, (limb.tip() - other.limbs[number].tip()).length())
+  }
+
+  furthest
+}
 
 // Expects every part to be on its pin, with the shoulder and just one hand on `rods`.
 pub fn expect_held_by(pose: Pose, rods: Rods) {

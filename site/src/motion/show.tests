@@ -1,10 +1,9 @@
-import ../animals/basket { cut_figure }
-import ../rules/keepsake { Arrangement, Performance, Place, opening_performances }
+import ../animals/basket { figures }
+import ../rules/keepsake { Arrangement, Performance, Place }
 import ../rules/opening { dragon_dance, entrance }
 import ../rules/recording { Recording }
-import ./pose { expect_held_by }
-
-const figures = Animal.all.map(cut_figure)
+import ../rules/scene { opening_scene }
+import ./pose { expect_held_by, furthest_limb }
 
 // A scene in which Hare is free, and Fox and Monkey each have so many frames, or no recording.
 type FrameCount = Int where 0 <= it <= 4
@@ -49,7 +48,7 @@ fn lit_still(sketch: Sketch, number: Int, frame: Int, light: Int) -> Still {
   }
 }
 
-// A slow model, which writes out every tick of a show from the ticket's words.
+// A slow model, which writes out every tick of a show from the rules in README.md.
 fn storyboard(sketches: [Sketch], first: Int) -> List<Still> {
   var stills = List<Still>()
   for number in first..sketches.size {
@@ -94,11 +93,12 @@ test "a show agrees with its storyboard, however it's paused and jostled" (
 }
 
 fn opening_act(seconds: Seconds? = none) -> Act {
-  Act {
-    name: "",
-    seconds,
-    scene: Scene { arrangement: Arrangement {}, performances: opening_performances() },
-  }
+  Act { name: "", seconds, scene: opening_scene() }
+}
+
+// How far apart a limb of Dragon's is in two shows.
+fn dragon_gap(one: Show, other: Show) -> F64 {
+  furthest_limb(one.theater.pose(:dragon), other.theater.pose(:dragon))
 }
 
 test "Dragon's limbs fly when Hare goes through it, and its rods follow all 594 frames" {
@@ -112,7 +112,7 @@ test "Dragon's limbs fly when Hare goes through it, and its rods follow all 594 
     brawl.advance(figures)
     solo.advance(figures)
     expect_held_by(brawl.theater.pose(:dragon), frames.get(tick) else continue)
-    furthest = max(furthest, furthest_limb(brawl, solo))
+    furthest = max(furthest, dragon_gap(brawl, solo))
   }
 
   expect furthest > 80.0
@@ -132,7 +132,7 @@ test "once its dance is over, Dragon's rods hold the last frame, and its limbs s
       })
     }
 
-    if tick == 20 * 60 { expect furthest_limb(brawl, solo) < 20.0 }
+    if tick == 20 * 60 { expect dragon_gap(brawl, solo) < 20.0 }
     brawl.advance(figures)
     solo.advance(figures)
     if tick == 8 * 60 {
@@ -140,21 +140,10 @@ test "once its dance is over, Dragon's rods hold the last frame, and its limbs s
     }
 
     if tick >= 180 + 593 { expect_held_by(brawl.theater.pose(:dragon), last) }
-    if [14 * 60 + 20, 21 * 60 + 50].has(tick) { expect furthest_limb(brawl, solo) > 40.0 }
+    if [14 * 60 + 20, 21 * 60 + 50].has(tick) { expect dragon_gap(brawl, solo) > 40.0 }
   }
 
   expect brawl.is_over()
-}
-
-// How far apart a limb of Dragon's is in two shows.
-fn furthest_limb(one: Show, other: Show) -> F64 {
-  var furthest = 0.0
-  for number, limb in one.theater.pose(:dragon).limbs {
-    furthest =
-      max(furthest, (limb.tip() - other.theater.pose(:dragon).limbs[number].tip()).length())
-  }
-
-  furthest
 }
 
 test "Seconds that are too few for Dragon's dance don't cut it short" {

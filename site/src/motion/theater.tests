@@ -1,10 +1,8 @@
-import ../animals/basket { cut_figure }
+import ../animals/basket { figures }
 import ../rules/recording { Recording }
 import ../rules/rods { Rods, Turn }
 import ../rules/vector { Vector }
-import ./pose { expect_held_by }
-
-const figures = Animal.all.map(cut_figure)
+import ./pose { expect_held_by, furthest_limb }
 
 // Fox strolls along the cloth to a recording, while Hare lunges about at `depth` around `hare_x`.
 // Returns Fox's pose at each tick.
@@ -29,14 +27,10 @@ fn jostle(hare_x: Int, depth: Int, is_lit: Bool = true) -> List<Pose> {
   poses
 }
 
+// The furthest that a limb is from itself in another run, at any tick.
 fn widest_gap(poses: [Pose], others: [Pose]) -> F64 {
   var widest = 0.0
-  for tick, pose in poses {
-    for number, limb in pose.limbs {
-      widest = max(widest, (limb.tip() - others[tick].limbs[number].tip()).length())
-    }
-  }
-
+  for tick, pose in poses { widest = max(widest, furthest_limb(pose, others[tick])) }
   widest
 }
 
@@ -94,7 +88,7 @@ test "each animal keeps its shoulder and hand on the recorded rods, through two 
       solo.advance()
       frame = frames.get(tick) else continue
       expect_held_by(brawl.pose(performer), frame)
-      gap = widest_gap([brawl.pose(performer)], [solo.pose(performer)])
+      gap = furthest_limb(brawl.pose(performer), solo.pose(performer))
       furthest_knocked = max(furthest_knocked, gap)
     }
 
@@ -128,7 +122,7 @@ test "a shadow that swells across another knocks its limbs" {
   for tick in 0..60 {
     theater.troupe.steer(:hare, Rods { x: 400, depth: min(tick * 16, 660) })
     theater.advance()
-    furthest = max(furthest, widest_gap([theater.pose(:fox)], [at_rest]))
+    furthest = max(furthest, furthest_limb(theater.pose(:fox), at_rest))
   }
 
   expect furthest > 80.0

@@ -1,6 +1,6 @@
 // A slow model of the shadows, which follows rays of light from the screen back to a flame. It
 // shares the figures and their poses with the page, but none of the optics or the painting.
-import ../animals/basket { cut_figure }
+import ../animals/basket { figures }
 import ../leather/cutout { Cutout }
 import ../leather/outline { Outline }
 import ../motion/pose { Pose }
@@ -8,8 +8,6 @@ import ../rules/animal { Animal }
 import ../rules/optics { Flame }
 import ../rules/rods { Rods }
 import ../rules/vector { Vector }
-
-const figures = Animal.all.map(cut_figure)
 
 const golden_ratio = 1.618033988749895
 pub const pixel_width = 1.25

@@ -1,6 +1,6 @@
 // Compares the canvas with the model in rays.tests.
 import test_tabs { BrowserTab, wait }
-import ../audience { open_saved }
+import ../audience { open_saved, pixel_in }
 import ../rules/animal { Animal }
 import ../rules/keepsake { Arrangement, Performance, Place }
 import ../rules/lamps { Lamps }
@@ -76,10 +76,10 @@ fn spread(samples: [Sample], count: Int) -> List<Sample> {
 // Each pixel's red and blue, once the next frame has been painted.
 fn colors_at(tab: BrowserTab, samples: [Sample]) -> List<Vector> {
   wait(0.4s)
-  zoom = tab.bounding_box(audience.screen()).width / 1600.0
+  box = tab.bounding_box(audience.screen())
   samples.map(sample => {
-    at = (sample.spot + Vector(800.0, 450.0)) * zoom
-    color = tab.color_at(audience.screen(), at.x, at.y)
+    (across, down) = pixel_in(box, sample.spot)
+    color = tab.color_at(audience.screen(), across, down)
     Vector(F64(color.r), F64(color.b))
   })
 }

@@ -1,5 +1,11 @@
+import ./keepsake { opening_performances }
 import ./recording { Recording }
 import ./rods { Rods }
+
+// The stage of a first visit, kept as a scene: Hare is free, and Dragon has its dance.
+pub fn opening_scene(scenery: Scenery = :forest) -> Scene {
+  Scene { arrangement: Arrangement { scenery }, performances: opening_performances() }
+}
 
 test "a scene has its cast's recordings and where the others are led, and nothing of the basket" {
   var troupe = Troupe(_ => Rods {})

@@ -1,5 +1,5 @@
 import test_tabs { BrowserTab, css, wait }
-import ../audience { color_on_cloth, light_at, open_theater, pixel, red_at, screen }
+import ../audience { color_on_cloth, light_at, open_theater, red_at }
 
 with test_tabs
 
@@ -90,8 +90,7 @@ test "a lamp's glass colors its light" {
   tab = open_theater()
   tab.click("Brass lamp: leaf glass")
   wait(0.4s)
-  (x, y) = pixel(tab, 150, -200)
-  color = tab.color_at(screen(), x, y)
+  color = color_on_cloth(tab, 150, -200)
   expect color.g > 2 * color.r
 }
 

@@ -1,5 +1,5 @@
 import test_tabs { css, wait }
-import ../audience { light_at, open_theater, screen }
+import ../audience { cast_in, light_at, open_theater, screen }
 
 with test_tabs
 
@@ -8,7 +8,7 @@ test "a puppet comes on once, however often it's picked" {
   tab.click("Fox")
   tab.click("Fox")
   expect tab.name_of(screen()) == "The cotton screen, with 6 shadows"
-  expect tab.texts(css(".on-stage")) == ["Fox on stage", "Hare on stage", "Dragon recorded"]
+  expect cast_in(tab) == ["Fox on stage", "Hare on stage", "Dragon recorded"]
   expect tab.texts(css(".puppet-panel h2")) == ["Fox"]
 }
 
