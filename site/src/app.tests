@@ -1,7 +1,7 @@
 import test_tabs { BrowserTab, css, wait }
 import ./audience {
   cut_off, drag_shadow, expect_all_in_sight, keep_scene, light_at, open_by_touch, open_theater,
-  pixel, red_at, screen,
+  pixel, red_at, screen, wait_for_paint,
 }
 
 with test_tabs
@@ -15,10 +15,10 @@ test "the page opens on two puppets, with a shadow from each lamp" {
 test "new scenery takes the place of the old" {
   tab = open_theater()
   tab.type("Scenery", "Palace")
-  wait(0.4s)
+  wait_for_paint()
   expect red_at(tab, 790, 4) < 90
   tab.type("Scenery", "High seas")
-  wait(0.4s)
+  wait_for_paint()
   expect red_at(tab, 790, 4) > 110
 }
 

@@ -44,6 +44,19 @@ pub fn open_saved(arrangement: Arrangement, performances: List<Performance> = []
   tab
 }
 
+// A test's tab has five frames a second, unless the test says otherwise.
+const two_frames = 0.4s
+
+// The canvases show a change from the next frame on.
+pub fn wait_for_paint() { wait(two_frames) }
+
+// The theater's clock counts from its first frame, and takes up a new frame rate at its next. So a
+// take or a show is timed exactly only if it starts after this.
+pub fn wait_for_steady_clock() { wait(two_frames) }
+
+// Lets the theater run on for a moment, in which a tick might change what's saved.
+pub fn wait_for_ticks() { wait(two_frames) }
+
 // Where a place on the screen is, in any picture of it that fills `box`.
 pub fn pixel_in(box: BoundingBox, spot: Vector) -> (F64, F64) {
   zoom = box.width / 1600.0

@@ -3,7 +3,7 @@ import test_tabs { BrowserTab, css, role, wait }
 import ./audience {
   cast_in, color_on_cloth, drag_shadow, enter_seconds, expect_all_in_sight, fox_scene, keep_scene,
   light_at, open_first_visit, open_playbill, open_theater, open_two_scenes, playbill_in, point,
-  red_at, saved_in, saved_scene, screen, undo,
+  red_at, saved_in, saved_scene, screen, undo, wait_for_paint, wait_for_steady_clock,
 }
 import ./rules/keepsake { Arrangement, Performance, Place }
 import ./rules/lamps { Lamps }
@@ -66,7 +66,7 @@ test "a show plays each scene after its title, ends, and gives back the stage" {
 test "the lamps rise and fade by degrees" {
   set_time_limit(120s)
   tab = open_playbill([fox_scene(10)])
-  wait(0.4s)
+  wait_for_steady_clock()
   tab.click("Play show")
   reds = [2s, 0.4s, 0.8s, 1.4s, 0.4s].map(time => {
     wait(time)
@@ -105,7 +105,7 @@ test "a free puppet can jostle in a show, where nothing is recorded and nothing 
     expect (light_at(tab, 395, -100), light_at(tab, -600, -200)) == (:both, :neither)
     expect tab.texts(role(:timer)) == ["Scene 1 of 1: 1.2 of 9.9 s"]
     tab.click("Stop")
-    wait(0.4s)
+    wait_for_paint()
     expect (light_at(tab, 595, -200), light_at(tab, -600, -200)) == (:neither, :both)
     expect cast_in(tab) == ["Hare on stage", "Dragon on stage"]
     expect tab.is_visible("Record Hare") and saved_in(tab) == []
@@ -119,7 +119,7 @@ test "a pause holds a title for as long as it's wanted" {
   tab = open_first_visit()
   keep_scene(tab)
   tab.set_frame_rate(10)
-  wait(0.4s)
+  wait_for_steady_clock()
   tab.click("Play show")
   wait(1s)
   if is_by_key { tab.press("p") } else { tab.click("Pause") }
@@ -222,7 +222,7 @@ test "a scene with no recordings lasts its Seconds, and its puppets can be moved
     tab.reload()
   }
 
-  wait(0.4s)
+  wait_for_steady_clock()
   tab.click("Play show")
   wait(42s)
   expect tab.texts(role(:timer)) == ["Scene 1 of 1: 39.0 of 40.0 s"]
@@ -237,7 +237,7 @@ test "a scene outlasts its recording, and the stage's loop is as long as ever" {
   tab = open_theater()
   keep_scene(tab)
   enter_seconds(tab, 1, "20")
-  wait(0.4s)
+  wait_for_steady_clock()
   tab.click("Play show")
   wait(8s)
   expect tab.texts(role(:timer)) == ["Scene 1 of 1: 5.0 of 20.0 s"]
@@ -252,7 +252,7 @@ test "Seconds that are typed just before Play show is pressed count, down to one
   tab = open_first_visit()
   tab.click("Put Dragon away")
   keep_scene(tab)
-  wait(0.4s)
+  wait_for_steady_clock()
   tab.type("Seconds for scene 1", "1")
   if is_by_finger { tab.tap("Play show") } else { tab.click("Play show") }
   expect_caption_after(tab, 5s, "The End")
@@ -269,7 +269,7 @@ test "Seconds stays with a scene that's moved, removed, brought back and replace
   for button in ["Replace B by the stage", "Dismiss"] { tab.click(button) }
   expect playbill_in(tab) == ["B, 30.0 s", "A, 5.0 s"]
   expect [1, 2].map(number => tab.value("Seconds for scene {number}")) == ["30", ""]
-  wait(0.4s)
+  wait_for_steady_clock()
   tab.click("Play show")
   wait(4s)
   expect red_at(tab, 200, -420) < 90  // That's the palace's arch.
@@ -287,7 +287,7 @@ test "a scene that's replaced by a longer recording keeps its Seconds, but plays
   for button in ["Replace Scene 1 by the stage", "Dismiss"] { tab.click(button) }
   expect playbill_in(tab) == ["Scene 1, 9.9 s"] and tab.value("Seconds for scene 1") == "3"
   expect tab.texts(css(".overrun")) == ["Its recordings need more than 3 s"]
-  wait(0.4s)
+  wait_for_steady_clock()
   tab.click("Play show")
   expect_caption_after(tab, 14s, "The End")
   for button in ["Stop", "Put Dragon away", "Replace Scene 1 by the stage"] { tab.click(button) }
@@ -304,7 +304,7 @@ test "Seconds doesn't come on stage with its scene" {
   expect playbill_in(tab) == ["Scene 1, 15.0 s", "Scene 2, 9.9 s"]
   expect tab.value("Seconds for scene 2") == ""
   tab.set_frame_rate(10)
-  wait(0.4s)
+  wait_for_steady_clock()
   tab.click("Play show")
   expect_caption_after(tab, 32.9s, "The End")
 }
@@ -320,7 +320,7 @@ test "a playbill that was saved before there were Seconds plays as it did" {
   expect playbill_in(tab) == ["The dragon comes, 9.9 s", "Scene 2, 5.0 s"]
   expect [1, 2].map(number => tab.value("Seconds for scene {number}")) == ["", ""]
   tab.set_frame_rate(10)
-  wait(0.4s)
+  wait_for_steady_clock()
   tab.click("Play show")
   expect_caption_after(tab, 22.9s, "The End")
 }
@@ -395,7 +395,7 @@ test "a show that's played to its end, or left at once, leaves the playbill as i
   tab.click("Put Dragon away")
   for title in ["Dusk", "Dawn"] { keep_scene(tab, title: title) }
   for number in [1, 2] { enter_seconds(tab, number, "{number}") }
-  wait(0.4s)
+  wait_for_steady_clock()
   tab.click("Play show")
   expect_caption_after(tab, 11s, "The End")
   tab.click("Stop")

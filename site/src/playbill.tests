@@ -4,7 +4,7 @@ import test_tabs { BrowserTab, css, role, wait }
 import ./audience {
   cast_in, dismiss, enter_seconds, fox_scene, keep_scene, open_first_visit, open_playbill,
   open_theater, open_two_scenes, playbill_in, record, red_in_picture, saved_in, saved_lengths,
-  saved_scene, undo,
+  saved_scene, undo, wait_for_steady_clock,
 }
 
 with test_tabs
@@ -313,7 +313,7 @@ test "a scene that's put on stage gives its cast their recordings, and Undo give
   set_time_limit(180s)
   tab = open_first_visit()
   keep_scene(tab)
-  wait(0.4s)
+  wait_for_steady_clock()
   for (name, time) in [("Hare", 2s), ("Dragon", 3s), ("Fox", 4s)] { record(tab, name, time) }
   tab.type("Scenery", "Palace")
   tab.click("Silver lamp")
@@ -350,7 +350,7 @@ test "a scene stays as it was kept while it's reworked on stage" {
 test "undoing Put on stage waits for a take, and keeps it" {
   set_time_limit(120s)
   tab = open_playbill([fox_scene(1)])
-  wait(0.4s)
+  wait_for_steady_clock()
   for button in ["Put Scene 1 on stage", "Record Fox"] { tab.click(button) }
   expect tab.is_disabled("Put Scene 1 on stage") and tab.is_disabled("Replace Scene 1 by the stage")
   wait(3.4s)

@@ -1,5 +1,5 @@
 import test_tabs { BrowserTab, css, role, wait }
-import ./audience { cast_in, drag_shadow, light_at, open_theater, screen }
+import ./audience { cast_in, drag_shadow, light_at, open_theater, screen, wait_for_steady_clock }
 
 with test_tabs
 
@@ -12,7 +12,7 @@ fn seconds_played(tab: BrowserTab) -> F64 {
 fn hare_alone() -> BrowserTab {
   tab = open_theater()
   tab.click("Put Dragon away")
-  wait(0.4s)
+  wait_for_steady_clock()
   tab
 }
 
@@ -71,7 +71,7 @@ test "Undo never spoils a newer recording" {
   tab = open_theater()
   tab.click("Dragon")
   tab.click("Erase Dragon’s recording")
-  wait(0.4s)
+  wait_for_steady_clock()
   tab.click("Record Dragon")
   wait(3.4s)
   for button in each(["Finish", "Undo"], ["Undo", "Finish"]) { tab.click(button) }
@@ -83,12 +83,12 @@ test "Undo waits for another puppet's recording, and then both are kept" {
   tab = open_theater()
   tab.click("Dragon")
   tab.click("Erase Dragon’s recording")
-  wait(0.4s)
+  wait_for_steady_clock()
   tab.click("Hare")
   tab.click("Record Hare")
   wait(3.4s)
   tab.click("Undo")
-  wait(0.4s)
+  wait(0.4s)  // The take goes on.
   expect timer(tab) == "0.8 of 30.0 s"
   tab.click("Finish")
   expect cast_in(tab) == ["Hare recorded", "Dragon recorded"]
@@ -101,7 +101,7 @@ test "a recording plays at one speed at any frame rate, and waits while the tab 
   tab.click("Silver lamp")
   wait(1s)
   tab.set_frame_rate(each(10, 125))
-  wait(0.4s)
+  wait_for_steady_clock()
   start = seconds_played(tab)
   wait(1s)
   expect (seconds_played(tab) - start).to_fixed(1) == "1.0"

@@ -1,6 +1,9 @@
 import json
 import test_tabs { BrowserTab, open_blank_tab, role, wait }
-import ./audience { cast_in, drag_shadow, light_at, open_saved, open_theater, saved_in }
+import ./audience {
+  cast_in, drag_shadow, light_at, open_saved, open_theater, saved_in, wait_for_steady_clock,
+  wait_for_ticks,
+}
 import ./rules/keepsake { Place }
 import ./rules/rods { Rods }
 
@@ -13,7 +16,7 @@ test "the stage is as it was left after a reload" {
   tab.click("Rooster")
   tab.click("Silver lamp")
   drag_shadow(tab, (395, -100), (595, -200))
-  wait(0.4s)
+  wait_for_ticks()
   tab.reload()
   expect cast_in(tab) == ["Hare on stage", "Rooster on stage", "Dragon on stage"]
   expect tab.is_checked("Brass lamp") and not tab.is_checked("Silver lamp")
@@ -25,7 +28,7 @@ test "a recording outlasts a reload, and what another tab does meanwhile" {
   set_time_limit(120s)
   other = open_theater()
   tab = open_theater()
-  wait(0.4s)
+  wait_for_steady_clock()
   tab.click("Record Hare")
   other.click("Dragon")
   wait(3.4s)
@@ -62,7 +65,7 @@ test "each puppet keeps its own recording in the basket, overnight too" {
       tab.click("Put {animal.title} away")
     }
 
-    wait(0.4s)
+    wait_for_ticks()
     expect saved_in(tab) == one_for_each()
     tab.reload()
   }
@@ -77,7 +80,7 @@ test "a second try that's given up leaves the saved recording" {
   wait(delay)
   expect tab.has_text(role(:timer), "of 30.0 s") == (delay > 3s)
   tab.click(button)
-  wait(0.4s)
+  wait_for_ticks()
   expect not tab.is_visible("Finish") and saved_in(tab) == one_for_each()
 }
 
@@ -87,11 +90,11 @@ test "a new recording is saved frame for frame, in place of that puppet's old on
   var performances = one_for_each()
   performances[1].recording = Recording([start])
   tab = open_saved(Arrangement { places: [Place { animal: :hare }] }, performances)
-  wait(0.4s)
+  wait_for_steady_clock()
   tab.click("Record Hare")
   wait(3.2s)
   for key in ["right", "w"] { tab.press(key) }
-  wait(0.4s)
+  wait(0.4s)  // The take has 24 more frames, in which the rods arrive.
   tab.click("Finish")
 
   // At each tick, the body goes a quarter of the way that's left, and the hand a third.

@@ -1,6 +1,6 @@
 // Compares the canvas with the model in rays.tests.
 import test_tabs { BrowserTab, wait }
-import ../audience { open_saved, pixel_in }
+import ../audience { open_saved, pixel_in, wait_for_paint }
 import ../rules/animal { Animal }
 import ../rules/keepsake { Arrangement, Performance, Place }
 import ../rules/lamps { Lamps }
@@ -75,7 +75,7 @@ fn spread(samples: [Sample], count: Int) -> List<Sample> {
 
 // Each pixel's red and blue, once the next frame has been painted.
 fn colors_at(tab: BrowserTab, samples: [Sample]) -> List<Vector> {
-  wait(0.4s)
+  wait_for_paint()
   box = tab.bounding_box(audience.screen())
   samples.map(sample => {
     (across, down) = pixel_in(box, sample.spot)
@@ -171,7 +171,7 @@ test "the shadows follow lamps that are carried to the ends of the shelf" {
   }
 
   tab = open_scene(Scene { ..scene, brass: scene.silver, silver: scene.brass })
-  wait(0.4s)
+  wait_for_paint()
   for (name, flame) in [(LampName.brass, scene.brass), (LampName.silver, scene.silver)] {
     tab.type("{name.title} across", "{flame.x}")
     tab.type("{name.title} distance", "{flame.depth}")

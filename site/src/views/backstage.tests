@@ -1,5 +1,5 @@
 import test_tabs { BrowserTab, css, wait }
-import ../audience { color_on_cloth, light_at, open_theater, red_at }
+import ../audience { color_on_cloth, light_at, open_theater, red_at, wait_for_paint }
 
 with test_tabs
 
@@ -40,11 +40,11 @@ test "each lit lamp throws one shadow, along the line from its flame" {
   foreheads = [430, 80, -270]
   expect foreheads.map(x => light_at(tab, x, -200)) == [:only_blue, :both, :only_amber]
   tab.click("Silver lamp")
-  wait(0.4s)
+  wait_for_paint()
   expect foreheads.map(x => light_at(tab, x, -200)) == [:neither, :only_amber, :only_amber]
   expect is_floor_lit(tab, (-300, 100)) and not is_floor_lit(tab, (330, 100))
   tab.click("Brass lamp")
-  wait(0.4s)
+  wait_for_paint()
   expect foreheads.map(x => light_at(tab, x, -200)) == [:neither, :neither, :neither]
   expect tab.is_visible("No light, so no shadow.")
 }
@@ -65,14 +65,14 @@ fn soft_width(tab: BrowserTab, from: Int, to: Int, y: Int) -> Int {
 test "the back of Hare's head is sharp against the cloth" {
   tab = open_theater()
   tab.click("Silver lamp")
-  wait(0.4s)
+  wait_for_paint()
   expect soft_width(tab, 420, 440, -80) <= 2
 }
 
 test "the back of Hare's head is soft from halfway" {
   tab = hare_halfway()
   tab.click("Silver lamp")
-  wait(0.4s)
+  wait_for_paint()
 
   // The soft edge is 20 wide in all, and about two thirds of it is between those two shades.
   expect 10 <= soft_width(tab, 470, 510, -160) <= 16
@@ -89,7 +89,7 @@ test "a puppet can't be carried onto the lamps' shelf, nor a lamp off it" {
 test "a lamp's glass colors its light" {
   tab = open_theater()
   tab.click("Brass lamp: leaf glass")
-  wait(0.4s)
+  wait_for_paint()
   color = color_on_cloth(tab, 150, -200)
   expect color.g > 2 * color.r
 }
@@ -117,10 +117,10 @@ test "catching another puppet backstage leaves the keys with the performer" {
 test "two amber lamps leave the cloth amber, and no darker than one does" {
   tab = open_theater()
   for button in ["Put Dragon away", "Silver lamp: amber glass", "Silver lamp"] { tab.click(button) }
-  wait(0.4s)
+  wait_for_paint()
   alone = color_on_cloth(tab, 0, 0)
   tab.click("Silver lamp")
-  wait(0.4s)
+  wait_for_paint()
   expect red_at(tab, 0, 0) >= alone.r
   for x in [-700, -350, 0, 700] {
     color = color_on_cloth(tab, x, 0)
@@ -138,7 +138,7 @@ test "amber with leaf leaves the cloth a soft gold, and either alone is as brigh
     tab.click(button)
   }
 
-  wait(0.4s)
+  wait_for_paint()
   expect 200 < red_at(tab, 0, 0) < 250
   for x in [-700, -350, 0, 700] {
     color = color_on_cloth(tab, x, 0)
@@ -148,9 +148,9 @@ test "amber with leaf leaves the cloth a soft gold, and either alone is as brigh
   }
 
   tab.click(amber)
-  wait(0.4s)
+  wait_for_paint()
   expect color_on_cloth(tab, 0, 0).g > 130
   for button in [amber, leaf] { tab.click(button) }
-  wait(0.4s)
+  wait_for_paint()
   expect red_at(tab, 0, 0) > 225
 }

@@ -1,5 +1,5 @@
-import test_tabs { css, wait }
-import ../audience { cast_in, light_at, open_theater, screen }
+import test_tabs { css }
+import ../audience { cast_in, light_at, open_theater, screen, wait_for_paint }
 
 with test_tabs
 
@@ -15,7 +15,7 @@ test "a puppet comes on once, however often it's picked" {
 test "the controls pass to whoever is left, until the stage is empty" {
   tab = open_theater()
   tab.click("Put Hare away")
-  wait(0.4s)
+  wait_for_paint()
   expect light_at(tab, 395, -100) == :both
   expect tab.texts(css(".puppet-panel h2")) == ["Dragon"]
   expect tab.is_disabled("Turn round") and tab.is_disabled("Distance from the screen")
