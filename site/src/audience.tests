@@ -3,6 +3,7 @@ import json
 import test_tabs {
   BoundingBox, BrowserTab, TestColor, becomes_true, css, open_blank_tab, open_tab, role, wait,
 }
+import ./rules/animal { Animal }
 import ./rules/keepsake { Arrangement, Performance, Place }
 import ./rules/recording { Recording }
 import ./rules/rods { Rods }
@@ -124,6 +125,9 @@ pub fn expect_all_in_sight(tab: BrowserTab, width: Int, height: Int) {
 // Who is on stage, as in "Hare on stage" or "Dragon recorded".
 pub fn cast_in(tab: BrowserTab) -> List<Text> { tab.texts(css(".on-stage")) }
 
+// What the count-in, the clock or a show's progress line reads.
+pub fn timer(tab: BrowserTab) -> Text { tab.texts(role(:timer)).join("") }
+
 // Keeps the stage as the last scene.
 pub fn keep_scene(tab: BrowserTab, title: Str = "") {
   tab.click("Keep scene")
@@ -158,6 +162,18 @@ pub fn open_two_scenes() -> BrowserTab {
   tab.type("Scenery", "Palace")
   tab.type("Distance from the screen", "800")
   keep_scene(tab)
+  tab
+}
+
+// The first visit's stage is kept as Scene 1. Then Hare, Dragon and Fox are recorded, and the
+// scenery and a lamp are changed.
+pub fn open_reworked_stage() -> BrowserTab {
+  tab = open_first_visit()
+  keep_scene(tab)
+  wait_for_steady_clock()
+  for (name, time) in [("Hare", 2s), ("Dragon", 3s), ("Fox", 4s)] { record(tab, name, time) }
+  tab.type("Scenery", "Palace")
+  tab.click("Silver lamp")
   tab
 }
 
@@ -199,6 +215,14 @@ pub fn fox_scene(tenths: Int) -> Scene {
     arrangement: Arrangement { places: [Place { animal: :fox }], scenery: :bare },
     performances: [Performance { animal: :fox, recording: Recording(frames) }],
   }
+}
+
+// Fox's lasts a tenth of a second, Hare's two tenths, and so on.
+pub fn one_for_each() -> List<Performance> {
+  Animal.all.map(animal => {
+    frames = List.filled_by(6 * (Int(animal) + 1), tick => Rods { x: tick, hand_y: -tick })
+    Performance { animal, recording: Recording(frames) }
+  })
 }
 
 // The puppets' own recordings.

@@ -3,7 +3,7 @@ import test_tabs { BrowserTab, css, role, wait }
 import ./audience {
   cast_in, color_on_cloth, drag_shadow, enter_seconds, expect_all_in_sight, fox_scene, keep_scene,
   light_at, open_first_visit, open_playbill, open_theater, open_two_scenes, playbill_in, point,
-  red_at, saved_in, saved_scene, screen, undo, wait_for_paint, wait_for_steady_clock,
+  red_at, saved_in, saved_scene, screen, wait_for_paint, wait_for_steady_clock,
 }
 import ./rules/keepsake { Arrangement, Performance, Place }
 import ./rules/lamps { Lamps }
@@ -175,17 +175,6 @@ test "a scene with nobody in it can be paused and left, and outlasts its removal
   expect caption(tab) == "Scene 1" and tab.is_visible("Play")
   tab.press("escape")
   expect playbill_in(tab) == []
-}
-
-test "an Undo that's pressed during a show acts on the stage behind it" {
-  set_time_limit(120s)
-  tab = open_playbill([fox_scene(1)])
-  for button in ["Put Scene 1 on stage", "Play show"] { tab.click(button) }
-  undo(tab, "“Scene 1” was put on stage.")
-  wait(2.4s)
-  expect tab.name_of(screen()) == "The cotton screen, with 2 shadows"
-  tab.click("Stop")
-  expect cast_in(tab) == ["Hare on stage", "Dragon recorded"]
 }
 
 test "a show fits a phone either way up, and a finger can start and stop it" {

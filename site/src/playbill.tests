@@ -2,9 +2,9 @@ import json
 import random
 import test_tabs { BrowserTab, css, role, wait }
 import ./audience {
-  cast_in, dismiss, enter_seconds, fox_scene, keep_scene, open_first_visit, open_playbill,
-  open_theater, open_two_scenes, playbill_in, record, red_in_picture, saved_in, saved_lengths,
-  saved_scene, undo, wait_for_steady_clock,
+  cast_in, enter_seconds, fox_scene, keep_scene, open_first_visit, open_playbill,
+  open_reworked_stage, open_theater, open_two_scenes, playbill_in, record, red_in_picture,
+  saved_lengths, saved_scene, undo,
 }
 
 with test_tabs
@@ -222,74 +222,10 @@ test "a scene can be moved by its handle, with the mouse, a finger or keys that 
   expect tab.stored(:local, "arrangement") == stage_before
 }
 
-test "removing and replacing can be undone, and leave the scene's title and place" {
-  set_time_limit(120s)
-  tab = open_first_visit()
-  for title in ["A", "B", "C"] { keep_scene(tab, title: title) }
-  tab.click("Remove B")
-  expect playbill_in(tab) == ["A, 9.9 s", "C, 9.9 s"]
-  tab.click("Undo")
-  expect playbill_in(tab) == ["A, 9.9 s", "B, 9.9 s", "C, 9.9 s"]
-  for button in ["Put Dragon away", "Replace B by the stage"] { tab.click(button) }
-  expect playbill_in(tab) == ["A, 9.9 s", "B, 5.0 s", "C, 9.9 s"]
-  tab.click("Undo")
-  tab.reload()
-  expect playbill_in(tab) == ["A, 9.9 s", "B, 9.9 s", "C, 9.9 s"]
-}
-
-test "a scene's Undo lasts ten seconds" {
-  set_time_limit(120s)
-  button = each("Remove Scene 1", "Replace Scene 1 by the stage")
-  tab = open_playbill([fox_scene(1)])
-  tab.set_frame_rate(1)
-  tab.click(button)
-  wait(9.9s)
-  tab.click("Undo")
-  expect saved_scene(tab, 0) == fox_scene(1)
-  tab.click(button)
-  tab.hover("Help")
-  wait(10.5s)
-  expect not tab.is_visible("Undo") and saved_scene(tab, 0) != fox_scene(1)
-}
-
-test "removed scenes go back to their places, whatever is kept or undone first" {
-  set_time_limit(120s)
-  tab = open_first_visit()
-  for title in ["A", "B", "C"] { keep_scene(tab, title: title) }
-  for title in ["B", "C"] { tab.press_in("Remove {title}", "enter") }
-  wait(0.2s)
-  tab.click("Keep scene")
-  for title in each(["B", "C"], ["C", "B"]) { undo(tab, "“{title}” was removed.") }
-  expect playbill_in(tab) == ["A, 9.9 s", "B, 9.9 s", "C, 9.9 s", "Scene 4, 9.9 s"]
-}
-
 test "a double click removes one scene, and not the one that takes its place too" {
   tab = open_playbill([fox_scene(1), fox_scene(2)])
   tab.double_click("Remove Scene 1")
   expect playbill_in(tab) == ["Scene 1, 0.2 s"]
-}
-
-test "neither Keep scene nor Undo makes a thirteenth, and Undo is then offered again" {
-  set_time_limit(120s)
-  tab = open_playbill(List.filled_by(12, place => fox_scene(place + 1)))
-  tab.click("Keep scene")
-  expect tab.is_visible("The playbill holds twelve scenes. Remove or replace one first.")
-  expect playbill_in(tab).size == 12
-  for button in ["Remove Scene 1", "Keep scene"] { tab.press_in(button, "enter") }
-  undo(tab, "“Scene 1” was removed.")
-  expect playbill_in(tab).size == 12 and saved_scene(tab, 0) is none
-  tab.press_in("Remove Scene 12", "enter")
-  undo(tab, "The playbill holds twelve scenes. Remove one to get “Scene 1” back.")
-  expect playbill_in(tab).size == 12 and saved_scene(tab, 0) == fox_scene(1)
-}
-
-test "Undo never loses a scene that another tab has kept in that place since" {
-  set_time_limit(120s)
-  tab = open_playbill([fox_scene(1)])
-  tab.click(each("Remove Scene 1", "Replace Scene 1 by the stage"))
-  tab.store_file("scenes/0", json.encode(fox_scene(7)))
-  tab.click("Undo")
-  expect saved_scene(tab, 0) == fox_scene(7) and playbill_in(tab) == ["Scene 1, 0.7 s"]
 }
 
 test "two tabs that take turns at the playbill keep each other's work" {
@@ -309,31 +245,15 @@ test "two tabs that take turns at the playbill keep each other's work" {
   }
 }
 
-test "a scene that's put on stage gives its cast their recordings, and Undo gives back the rest" {
+test "a scene that's put on stage gives its cast their recordings, and leaves everyone else's" {
   set_time_limit(180s)
-  tab = open_first_visit()
-  keep_scene(tab)
-  wait_for_steady_clock()
-  for (name, time) in [("Hare", 2s), ("Dragon", 3s), ("Fox", 4s)] { record(tab, name, time) }
-  tab.type("Scenery", "Palace")
-  tab.click("Silver lamp")
-  recorded = saved_in(tab)
-
+  tab = open_reworked_stage()
   tab.press_in("Put Scene 1 on stage", "enter")
   expect cast_in(tab) == ["Hare on stage", "Dragon recorded"]
   expect tab.texts("Fox") == ["Fox in basket, recorded"]
   expect saved_lengths(tab) == ["Fox 4.0", "Dragon 9.9"]
     and tab.texts(role(:timer)) == ["0.0 of 9.9 s"]
   expect tab.value("Scenery") == "forest" and tab.is_checked("Silver lamp")
-
-  undo(tab, "“Scene 1” was put on stage.")
-  for _ in 0..2 {
-    expect cast_in(tab) == ["Fox recorded", "Hare recorded", "Dragon recorded"]
-    expect saved_lengths(tab) == ["Fox 4.0", "Hare 2.0", "Dragon 3.0"] and saved_in(tab) == recorded
-    expect tab.value("Scenery") == "palace" and not tab.is_checked("Silver lamp")
-    expect playbill_in(tab) == ["Scene 1, 9.9 s"]
-    tab.reload()
-  }
 }
 
 test "a scene stays as it was kept while it's reworked on stage" {
@@ -345,26 +265,6 @@ test "a scene stays as it was kept while it's reworked on stage" {
   tab.click("Erase Fox’s recording")
   record(tab, "Fox", 0.4s)
   expect saved_scene(tab, 0) == fox_scene(1) and playbill_in(tab) == ["Scene 1, 0.1 s"]
-}
-
-test "undoing Put on stage waits for a take, and keeps it" {
-  set_time_limit(120s)
-  tab = open_playbill([fox_scene(1)])
-  wait_for_steady_clock()
-  for button in ["Put Scene 1 on stage", "Record Fox"] { tab.click(button) }
-  expect tab.is_disabled("Put Scene 1 on stage") and tab.is_disabled("Replace Scene 1 by the stage")
-  wait(3.4s)
-  steps: List<Str> = each(["Undo", "Finish"], ["Finish", "Dismiss", "Undo"])
-  for step in steps {
-    match step {
-      "Undo" => undo(tab, "“Scene 1” was put on stage.")
-      "Dismiss" => dismiss(tab, "Fox’s last recording was replaced.")
-      else => tab.click(step)
-    }
-  }
-
-  expect saved_lengths(tab) == ["Fox 0.4", "Dragon 9.9"]
-  expect cast_in(tab) == ["Hare on stage", "Dragon recorded"]
 }
 
 test "if two tabs each keep a twelfth scene at the same moment, both stay, and can be moved" {

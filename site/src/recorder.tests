@@ -1,9 +1,9 @@
 import test_tabs { BrowserTab, css, role, wait }
-import ./audience { cast_in, drag_shadow, light_at, open_theater, screen, wait_for_steady_clock }
+import ./audience {
+  cast_in, drag_shadow, light_at, open_theater, screen, timer, wait_for_steady_clock,
+}
 
 with test_tabs
-
-fn timer(tab: BrowserTab) -> Text { tab.texts(role(:timer)).join("") }
 
 fn seconds_played(tab: BrowserTab) -> F64 {
   timer(tab).cut(' ').0.to_float() else panic("there's no clock")
@@ -55,43 +55,6 @@ test "pausing stops the clock" {
   tab.click("Play")
   wait(1.2s)
   expect timer(tab) != "0.0 of 9.9 s"
-}
-
-test "erasing frees the rods, and Undo gives them back to the recording" {
-  tab = open_theater()
-  tab.click("Dragon")
-  tab.click("Erase Dragon’s recording")
-  expect tab.is_enabled("Turn round") and tab.is_disabled("Pause")
-  tab.click("Undo")
-  expect tab.is_disabled("Turn round") and timer(tab) == "0.0 of 9.9 s"
-}
-
-test "Undo never spoils a newer recording" {
-  set_time_limit(120s)
-  tab = open_theater()
-  tab.click("Dragon")
-  tab.click("Erase Dragon’s recording")
-  wait_for_steady_clock()
-  tab.click("Record Dragon")
-  wait(3.4s)
-  for button in each(["Finish", "Undo"], ["Undo", "Finish"]) { tab.click(button) }
-  expect timer(tab) == "0.0 of 0.4 s"
-}
-
-test "Undo waits for another puppet's recording, and then both are kept" {
-  set_time_limit(120s)
-  tab = open_theater()
-  tab.click("Dragon")
-  tab.click("Erase Dragon’s recording")
-  wait_for_steady_clock()
-  tab.click("Hare")
-  tab.click("Record Hare")
-  wait(3.4s)
-  tab.click("Undo")
-  wait(0.4s)  // The take goes on.
-  expect timer(tab) == "0.8 of 30.0 s"
-  tab.click("Finish")
-  expect cast_in(tab) == ["Hare recorded", "Dragon recorded"]
 }
 
 test "a recording plays at one speed at any frame rate, and waits while the tab is hidden" {

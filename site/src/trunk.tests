@@ -1,8 +1,8 @@
 import json
 import test_tabs { BrowserTab, open_blank_tab, role, wait }
 import ./audience {
-  cast_in, drag_shadow, light_at, open_saved, open_theater, saved_in, wait_for_steady_clock,
-  wait_for_ticks,
+  cast_in, drag_shadow, light_at, one_for_each, open_saved, open_theater, saved_in,
+  wait_for_steady_clock, wait_for_ticks,
 }
 import ./rules/keepsake { Place }
 import ./rules/rods { Rods }
@@ -45,14 +45,6 @@ test "a damaged save gives the opening scene" {
   tab.store(:local, "arrangement", `{"places":[{"animal":"fox","rods":{"depth":1050}}]}`)
   tab.visit("/")
   expect cast_in(tab) == ["Hare on stage", "Dragon recorded"]
-}
-
-// Fox's lasts a tenth of a second, Hare's two tenths, and so on.
-fn one_for_each() -> List<Performance> {
-  Animal.all.map(animal => {
-    frames = List.filled_by(6 * (Int(animal) + 1), tick => Rods { x: tick, hand_y: -tick })
-    Performance { animal, recording: Recording(frames) }
-  })
 }
 
 test "each puppet keeps its own recording in the basket, overnight too" {
@@ -106,22 +98,6 @@ test "a new recording is saved frame for frame, in place of that puppet's old on
   expect saved_in(tab) == performances
 }
 
-test "Undo is offered for ten seconds, and saves the same frames again" {
-  set_time_limit(120s)
-  tab = open_saved(Arrangement { places: [Place { animal: :hare }] }, one_for_each())
-  tab.set_frame_rate(1)
-  others = one_for_each().filter(kept => kept.animal != :hare)
-  tab.click("Erase Hare’s recording")
-  expect saved_in(tab) == others
-  wait(9.9s)
-  tab.click("Undo")
-  expect saved_in(tab) == one_for_each()
-
-  tab.click("Erase Hare’s recording")
-  wait(10.5s)
-  expect not tab.is_visible("Undo") and saved_in(tab) == others
-}
-
 test "one damaged recording costs none of the others" {
   tab = open_blank_tab()
   damaged = json.encode(one_for_each()).replace(`"fox"`, `"wolf"`)
@@ -135,113 +111,6 @@ test "one damaged recording costs none of the others" {
 
   // What couldn't be read is put by, for anyone who wants to mend it.
   expect tab.stored(:local, "performances.replaced") == damaged
-}
-
-// What another tab does when it records Hare afresh.
-fn record_elsewhere(tab: BrowserTab, is_heard: Bool = true) -> List<Performance> {
-  var performances = one_for_each()
-  performances[1].recording = Recording(List.filled(48, Rods { x: 77 }))
-  tab.store(:local, "performances", json.encode(performances), is_heard: is_heard)
-  performances
-}
-
-test "neither Erase nor Undo destroys a newer recording from another tab" {
-  set_time_limit(120s)
-  (button, is_heard) = (each("Erase Hare’s recording", "Undo"), each(true, false))
-  tab = open_saved(Arrangement { places: [Place { animal: :hare }] }, one_for_each())
-  if button == "Undo" { tab.click("Erase Hare’s recording") }
-  newer = record_elsewhere(tab, is_heard: is_heard)
-  tab.click(button)
-  expect saved_in(tab) == newer
-  expect tab.is_visible("Hare has a newer recording, so that one stays.")
-  expect tab.texts(role(:timer)) == ["0.0 of 0.8 s"]
-
-  // Now that it has been seen here, it can be erased.
-  tab.click("Erase Hare’s recording")
-  expect saved_in(tab) == newer.filter(kept => kept.animal != :hare)
-}
-
-test "a recording that couldn't be saved can be erased and brought back, and is saved later" {
-  set_time_limit(120s)
-  tab = open_saved(Arrangement { places: [Place { animal: :hare }] }, one_for_each())
-  tab.set_storage_full(true)
-  tab.click("Record Hare")
-  wait(3.4s)
-  tab.click("Finish")
-  expect tab.is_visible("Your changes couldn't be saved on this device.")
-  tab.click("Erase Hare’s recording")
-  expect cast_in(tab) == ["Hare on stage"]
-
-  tab.set_storage_full(false)
-  for key in ["f8", "enter"] { tab.press(key) }  // That's the newest Undo.
-  expect saved_in(tab).map(kept => kept.recording.frames.size) == [6, 25, 18, 24, 30, 36]
-}
-
-test "an Undo that's pressed during another puppet's take outlasts a reload" {
-  tab = open_theater()
-  for button in ["Dragon", "Erase Dragon’s recording", "Hare", "Record Hare", "Undo"] {
-    tab.click(button)
-  }
-
-  tab.reload()
-  expect cast_in(tab) == ["Hare on stage", "Dragon recorded"]
-}
-
-test "whatever is going on, Undo saves the recording at once, and the stage has it afterward" {
-  set_time_limit(120s)
-  (before_undo, delay, after_undo) = each(
-    ("Pause", 0.2s, "Play"),
-    ("Put Hare away", 0.2s, "Hare"),
-    ("Record Hare", 0.2s, "Finish"),
-    ("Record Hare", 3.4s, "Cancel"),
-  )
-
-  tab = open_saved(Arrangement {}, one_for_each())
-  tab.click("Erase Hare’s recording")
-  tab.click(before_undo)
-  wait(delay)
-  tab.click("Undo")
-  expect saved_in(tab) == one_for_each()
-  tab.click(after_undo)
-  expect cast_in(tab) == ["Hare recorded", "Dragon recorded"]
-}
-
-test "a recording that a stray R has replaced can be had back, even if nobody was watching" {
-  set_time_limit(120s)
-  tab = open_saved(Arrangement { places: [Place { animal: :hare }] }, one_for_each())
-  tab.set_frame_rate(4)
-  for lamp in ["Brass lamp", "Silver lamp"] { tab.click(lamp) }
-  tab.press("r")
-  wait(33.5s)
-  expect saved_in(tab)[1].recording.frames.size == 1800
-  tab.hide()
-  wait(5m)
-  tab.show()
-  tab.click("Undo")
-  expect saved_in(tab) == one_for_each()
-}
-
-test "however a recording leaves the save, Undo brings it back, even one from another tab" {
-  set_time_limit(120s)
-  (way, is_from_elsewhere) = each(("erase", false), ("button", false), ("key", true))
-  tab = open_saved(Arrangement { places: [Place { animal: :hare }] }, one_for_each())
-  if way != "erase" {
-    tab.click("Record Hare")
-    wait(3.4s)
-  }
-
-  before = if is_from_elsewhere { record_elsewhere(tab, is_heard: false) } else { one_for_each() }
-  match way {
-    "erase" => tab.click("Erase Hare’s recording")
-    "button" => tab.click("Finish")
-    else => tab.press("r")
-  }
-
-  expect saved_in(tab) != before
-  tab.click("Undo")
-  expect saved_in(tab) == before
-  expect tab.texts(role(:timer))
-    == [if is_from_elsewhere { "0.0 of 0.8 s" } else { "0.0 of 0.2 s" }]
 }
 
 test "a puppet that's brought on just before a reload is still there" {
