@@ -1,8 +1,9 @@
 import test_tabs { BrowserTab, css, wait }
 import ./audience {
-  cut_off, drag_shadow, expect_all_in_sight, keep_scene, light_at, open_by_touch, open_theater,
-  pixel, red_at, screen, wait_for_paint,
+  cut_off, drag_shadow, expect_all_in_sight, keep_scene, light_at, open_by_touch, open_playbill,
+  open_theater, pixel, red_at, screen, wait_for_paint,
 }
+import ./rules/scene { opening_scene }
 
 with test_tabs
 
@@ -49,6 +50,20 @@ test "with the lights down, the frame and the buttons fit a phone on its side, a
   expect_all_in_sight(tab, width, height)
   tab.click("Record Dragon")
   expect_all_in_sight(tab, width, height)
+}
+
+test "a show fits a phone either way up, and a finger can start and stop it" {
+  set_time_limit(120s)
+  (width, height) = each((844, 390), (360, 740))
+  tab = open_playbill([opening_scene(scenery: :bare)])
+  tab.type("Title of scene 1", "W".repeat(40))
+  tab.resize(width, height)
+  expect not tab.overflows_horizontally(css("html"))
+  tab.tap("Play from here: {"W".repeat(40)}")
+  expect_all_in_sight(tab, width, height)
+  expect not tab.overflows_horizontally(css(".caption"))
+  tab.tap("Stop")
+  expect tab.is_visible("Backstage")
 }
 
 // Swipes up from a point of the window, and returns how far the page scrolled.

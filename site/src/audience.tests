@@ -128,6 +128,16 @@ pub fn cast_in(tab: BrowserTab) -> List<Text> { tab.texts(css(".on-stage")) }
 // What the count-in, the clock or a show's progress line reads.
 pub fn timer(tab: BrowserTab) -> Text { tab.texts(role(:timer)).join("") }
 
+pub fn caption(tab: BrowserTab) -> Text { tab.texts(css(".caption")).join("") }
+
+// Waits for a caption that must go up after just this long, to within a fifth of a second.
+pub fn expect_caption_after(tab: BrowserTab, time: Duration, text: Str) {
+  wait(time - 0.2s)
+  expect caption(tab) == ""
+  wait(0.2s)
+  expect caption(tab) == text
+}
+
 // Keeps the stage as the last scene.
 pub fn keep_scene(tab: BrowserTab, title: Str = "") {
   tab.click("Keep scene")

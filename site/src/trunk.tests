@@ -1,3 +1,4 @@
+// The stage and the puppets' own recordings, as they're saved.
 import json
 import test_tabs { BrowserTab, open_blank_tab, role, wait }
 import ./audience {
