@@ -119,7 +119,7 @@ test "in windows of all shapes, the screen fits with its buttons, and leaves a t
   expect cramped == []
 }
 
-test "the show waits to be played, for someone who asks for less motion" {
+test "the stage waits to be played, for someone who asks for less motion" {
   tab = open_theater()
   tab.set_reduced_motion(true)
   tab.reload()

@@ -4,7 +4,7 @@ import test_tabs {
   BoundingBox, BrowserTab, TestColor, becomes_true, css, open_blank_tab, open_tab, role, wait,
 }
 import ./rules/animal { Animal }
-import ./rules/keepsake { Arrangement, Performance, Place }
+import ./rules/keepsake { Arrangement, Place, PuppetRecording }
 import ./rules/recording { Recording }
 import ./rules/rods { Rods }
 import ./rules/running_order { Label }
@@ -35,11 +35,11 @@ pub fn open_by_touch(width: Int, height: Int) -> BrowserTab {
   tab
 }
 
-// Opens a show that was saved on an earlier evening.
-pub fn open_saved(arrangement: Arrangement, performances: List<Performance> = []) -> BrowserTab {
+// Opens a stage that was saved on an earlier evening.
+pub fn open_saved(arrangement: Arrangement, recordings: List<PuppetRecording> = []) -> BrowserTab {
   tab = open_blank_tab()
   tab.store(:local, "arrangement", json.encode(arrangement))
-  tab.store(:local, "performances", json.encode(performances))
+  tab.store(:local, "performances", json.encode(recordings))
   tab.visit("/")
   tab.set_frame_rate(5)
   tab
@@ -223,22 +223,22 @@ pub fn fox_scene(tenths: Int) -> Scene {
   frames = List.filled_by(6 * tenths, tick => Rods { x: tick })
   Scene {
     arrangement: Arrangement { places: [Place { animal: :fox }], scenery: :bare },
-    performances: [Performance { animal: :fox, recording: Recording(frames) }],
+    recordings: [PuppetRecording { animal: :fox, recording: Recording(frames) }],
   }
 }
 
 // Fox's lasts a tenth of a second, Hare's two tenths, and so on.
-pub fn one_for_each() -> List<Performance> {
+pub fn one_for_each() -> List<PuppetRecording> {
   Animal.all.map(animal => {
     frames = List.filled_by(6 * (Int(animal) + 1), tick => Rods { x: tick, hand_y: -tick })
-    Performance { animal, recording: Recording(frames) }
+    PuppetRecording { animal, recording: Recording(frames) }
   })
 }
 
 // The puppets' own recordings.
-pub fn saved_in(tab: BrowserTab) -> List<Performance> {
+pub fn saved_in(tab: BrowserTab) -> List<PuppetRecording> {
   text = tab.stored(:local, "performances") else panic("nothing is saved")
-  json.decode<List<Performance>>(text).sorted_by(kept => Int(kept.animal))
+  json.decode<List<PuppetRecording>>(text).sorted_by(kept => Int(kept.animal))
 }
 
 // The take's first frame is the count-in's last tick, so it's one tick longer than `time`.

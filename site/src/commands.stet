@@ -1,4 +1,4 @@
-// The keyboard can run a whole show, or be a second pair of hands beside the mouse.
+// The keyboard can work the puppets by itself, or be a second pair of hands beside the mouse.
 import browser
 import widgets/shortcuts { Command }
 import ./hands

@@ -15,7 +15,7 @@ pub var show: Show? = none
 pub live is_showing = @show is not none
 
 pub live theater: Theater = @show?.theater else stage.theater
-pub live backdrop = @show?.scene().arrangement.scenery else stage.backdrop
+pub live scenery = @show?.scene().arrangement.scenery else stage.scenery
 pub live brightness = @show?.brightness() else 1.0
 
 var last_caught: Animal? = none

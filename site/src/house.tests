@@ -164,7 +164,7 @@ test "a finger that's still down when the show is left has let go" {
 
 test "a scene with nobody in it can be paused and left, and outlasts its removal in another tab" {
   set_time_limit(120s)
-  tab = open_playbill([Scene { arrangement: Arrangement { places: [] }, performances: [] }])
+  tab = open_playbill([Scene { arrangement: Arrangement { places: [] }, recordings: [] }])
   for button in ["Put Hare away", "Put Dragon away", "Play show"] { tab.click(button) }
   tab.store_file("scenes/0", none)
   tab.press("p")

@@ -6,7 +6,7 @@ import ./audience {
   open_theater, playbill_in, red_in_picture, saved_in, undo, wait_for_steady_clock,
 }
 import ./rules/animal { Animal }
-import ./rules/keepsake { Arrangement, Performance, Place }
+import ./rules/keepsake { Arrangement, Place, PuppetRecording }
 import ./rules/lamps { Lamps }
 import ./rules/recording { Recording }
 import ./rules/rods { Rods }
@@ -97,7 +97,7 @@ test "the page says if the playbill couldn't be saved, and saves it with the nex
 // Six recordings of 30 seconds, whose numbers are as long as they can be. The lamps are out, since
 // painting twelve shadows for seven minutes takes a test too long.
 fn longest_scene(number: Int) -> Scene {
-  performances = Animal.all.map(animal => {
+  recordings = Animal.all.map(animal => {
     frames = List.filled_by(1800, tick => Rods {
       x: -100 - tick % 700,
       y: -100 - number * 6 - Int(animal),
@@ -107,13 +107,13 @@ fn longest_scene(number: Int) -> Scene {
       hand_y: -100 - tick % 30,
     })
 
-    Performance { animal, recording: Recording(frames) }
+    PuppetRecording { animal, recording: Recording(frames) }
   })
 
   places = Animal.all.map(animal => Place { animal })
   Scene {
     arrangement: Arrangement { places, lamps: Lamps {}.put_out(), scenery: :bare },
-    performances,
+    recordings,
   }
 }
 
@@ -123,7 +123,7 @@ test "twelve of the longest scenes are kept whole, leave room for a take, and pl
   for number in 0..12 {
     scene = longest_scene(number)
     tab.store(:local, "arrangement", json.encode(scene.arrangement))
-    tab.store(:local, "performances", json.encode(scene.performances))
+    tab.store(:local, "performances", json.encode(scene.recordings))
     tab.reload()
     expect playbill_in(tab).size == number
     tab.click("Keep scene")
@@ -137,7 +137,7 @@ test "twelve of the longest scenes are kept whole, leave room for a take, and pl
   // A scene that's put on stage is saved as its cast's own recordings, where it can be read.
   for number in 0..12 {
     tab.press_in("Put Scene {number + 1} on stage", "enter")
-    expect saved_in(tab) == longest_scene(number).performances
+    expect saved_in(tab) == longest_scene(number).recordings
   }
 
   tab.reload()

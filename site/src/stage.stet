@@ -17,7 +17,7 @@ pub var figures = Animal.all.map(cut_figure)
 pub var theater =
   unpack_theater(trunk.arrangement(), not Window.matches_media("(prefers-reduced-motion: reduce)"))
 
-pub var backdrop = trunk.arrangement().scenery
+pub var scenery = trunk.arrangement().scenery
 
 var last_chosen = Animal.hare
 
@@ -29,7 +29,7 @@ pub live chosen: Animal? = if @theater.troupe.puppet(@last_chosen).is_on_stage {
 }
 
 fn unpack_theater(kept: Arrangement, is_playing: Bool) -> Theater {
-  var troupe = gather_troupe(kept.places, trunk.performances())
+  var troupe = gather_troupe(kept.places, trunk.recordings())
   troupe.set_playing(is_playing)
   Theater(@figures, troupe, lamps: kept.lamps)
 }
@@ -38,13 +38,13 @@ fn unpack_theater(kept: Arrangement, is_playing: Bool) -> Theater {
 pub fn rearrange(latest: Arrangement) {
   if @theater.troupe.draft is not none { panic("that would lose a take") }
   @theater = unpack_theater(latest, @theater.troupe.is_playing)
-  @backdrop = latest.scenery
+  @scenery = latest.scenery
 }
 
 pub live arrangement = Arrangement {
   places: places_of(@theater.troupe),
   lamps: @theater.lamps,
-  scenery: @backdrop,
+  scenery: @scenery,
 }
 
 // It's only a few hundred bytes, and the page may be closed at any moment.
@@ -54,7 +54,7 @@ task save_each_change {
   trunk.save_arrangement(@arrangement)
 }
 
-pub fn as_scene() -> Scene { Scene(@theater.troupe, @theater.lamps, @backdrop) }
+pub fn as_scene() -> Scene { Scene(@theater.troupe, @theater.lamps, @scenery) }
 
 // Brings the puppet on, if it's in the basket.
 pub fn choose(animal: Animal) {
@@ -66,7 +66,7 @@ pub fn put_away(animal: Animal) { @theater.troupe.set_on_stage(animal, false) }
 
 pub fn steer(animal: Animal, aim: Rods) { @theater.troupe.steer(animal, aim) }
 
-pub fn set_backdrop(choice: Scenery) { @backdrop = choice }
+pub fn set_scenery(choice: Scenery) { @scenery = choice }
 pub fn set_lamp(name: LampName, lamp: Lamp) { @theater.lamps.named(name) = lamp }
 pub fn carry(prop: Prop, foot: Vector) { prop.carry_to(foot, edit @theater) }
 
@@ -82,7 +82,7 @@ pub fn finish_recording() -> Animal? { @theater.troupe.finish_recording() }
 
 // Gives a puppet whichever recording is saved for it, or none.
 pub fn load_recording(animal: Animal) {
-  saved = recording_of(trunk.performances(), animal)
+  saved = recording_of(trunk.recordings(), animal)
   if saved != @theater.troupe.puppet(animal).recording {
     @theater.troupe.set_recording(animal, saved)
   }

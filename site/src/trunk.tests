@@ -40,7 +40,7 @@ test "a recording outlasts a reload, and what another tab does meanwhile" {
   expect tab.texts(role(:timer)) == ["0.0 of 0.4 s"]
 }
 
-test "a damaged save gives the opening scene" {
+test "a damaged save gives the first visit's stage" {
   tab = open_blank_tab()
   tab.store(:local, "performances", `[{"animal":"fox","recording":{"frames":[]}}]`)
   tab.store(:local, "arrangement", `{"places":[{"animal":"fox","rods":{"depth":1050}}]}`)
@@ -80,9 +80,9 @@ test "a second try that's given up leaves the saved recording" {
 test "a new recording is saved frame for frame, in place of that puppet's old one alone" {
   set_time_limit(120s)
   start = Rods { x: 100, y: -90, hand_x: 100, hand_y: 0 }
-  var performances = one_for_each()
-  performances[1].recording = Recording([start])
-  tab = open_saved(Arrangement { places: [Place { animal: :hare }] }, performances)
+  var recordings = one_for_each()
+  recordings[1].recording = Recording([start])
+  tab = open_saved(Arrangement { places: [Place { animal: :hare }] }, recordings)
   wait_for_steady_clock()
   tab.click("Record Hare")
   wait(3.2s)
@@ -95,8 +95,8 @@ test "a new recording is saved frame for frame, in place of that puppet's old on
   down = [-14, -23, -29, -33, -36, -38, -39, -40, -40, -40]
   moving = List.filled_by(10, tick => Rods { ..start, x: across[tick], hand_y: down[tick] })
   arrived = List.filled(14, Rods { ..start, x: 140, hand_y: -40 })
-  performances[1].recording = Recording(List.filled(13, start) + moving + arrived)
-  expect saved_in(tab) == performances
+  recordings[1].recording = Recording(List.filled(13, start) + moving + arrived)
+  expect saved_in(tab) == recordings
 }
 
 test "one damaged recording costs none of the others" {

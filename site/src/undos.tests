@@ -6,7 +6,7 @@ import ./audience {
   open_reworked_stage, open_saved, open_theater, playbill_in, record, saved_in, saved_lengths,
   saved_scene, screen, timer, undo, wait_for_steady_clock,
 }
-import ./rules/keepsake { Arrangement, Performance, Place }
+import ./rules/keepsake { Arrangement, Place, PuppetRecording }
 import ./rules/recording { Recording }
 import ./rules/rods { Rods }
 import ./rules/scene { Scene }
@@ -129,11 +129,11 @@ test "a recording that couldn't be saved can be erased and brought back, and is 
 }
 
 // What another tab does when it records Hare afresh.
-fn record_elsewhere(tab: BrowserTab, is_heard: Bool = true) -> List<Performance> {
-  var performances = one_for_each()
-  performances[1].recording = Recording(List.filled(48, Rods { x: 77 }))
-  tab.store(:local, "performances", json.encode(performances), is_heard: is_heard)
-  performances
+fn record_elsewhere(tab: BrowserTab, is_heard: Bool = true) -> List<PuppetRecording> {
+  var recordings = one_for_each()
+  recordings[1].recording = Recording(List.filled(48, Rods { x: 77 }))
+  tab.store(:local, "performances", json.encode(recordings), is_heard: is_heard)
+  recordings
 }
 
 test "neither Erase nor Undo destroys a newer recording from another tab" {
@@ -498,15 +498,13 @@ test "Undos that have waited still spare what another tab has made meanwhile" {
   (staged, replaced) = ("“Scene 1” was put on stage.", "“Scene 1” was replaced by the stage.")
   for notice in [staged, replaced] { undo(tab, notice) }
   newer = fox_scene(7)
-  tab.store(:local, "performances", json.encode(newer.performances))
+  tab.store(:local, "performances", json.encode(newer.recordings))
   tab.store_file("scenes/0", json.encode(newer))
   for notice in ["“Scene 2” was put on stage.", staged, "“Scene 1” was removed.", replaced] {
     undo(tab, notice)
   }
 
-  expect offers_in(tab) == []
-    and saved_in(tab) == newer.performances
-    and saved_scene(tab, 0) == newer
+  expect offers_in(tab) == [] and saved_in(tab) == newer.recordings and saved_scene(tab, 0) == newer
 }
 
 // Every kind of change that has an Undo, on few enough things that they often meet.
@@ -537,12 +535,12 @@ test "in whatever order the Undos are pressed, every take and scene comes back" 
   // Each run takes seconds, so there are fewer than a test with parameters would have.
   var dice = random.new(each(1..=16))
   own = [
-    Performance { animal: :fox, recording: Recording([Rods { x: 7 }]) },
-    Performance { animal: :hare, recording: Recording([Rods { x: 8 }]) },
+    PuppetRecording { animal: :fox, recording: Recording([Rods { x: 7 }]) },
+    PuppetRecording { animal: :hare, recording: Recording([Rods { x: 8 }]) },
   ]
 
   unrecorded = Arrangement { places: own.map(kept => Place { animal: kept.animal }) }
-  scenes = [fox_scene(1), Scene { arrangement: unrecorded, performances: [] }]
+  scenes = [fox_scene(1), Scene { arrangement: unrecorded, recordings: [] }]
   tab = open_playbill(scenes)
   tab.store(:local, "performances", json.encode(own))
   tab.store(:local, "arrangement", json.encode(Arrangement { ..unrecorded, scenery: :sea }))

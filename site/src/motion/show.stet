@@ -37,7 +37,7 @@ pub type Show {
 spec fn is_cast_from(troupe: Troupe, scene: Scene) -> Bool {
   troupe.draft is none and every animal: Animal {
     troupe.puppet(animal).is_on_stage == scene.casts(animal)
-      and troupe.puppet(animal).recording == recording_of(scene.performances, animal)
+      and troupe.puppet(animal).recording == recording_of(scene.recordings, animal)
   }
 }
 

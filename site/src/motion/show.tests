@@ -1,5 +1,5 @@
 import ../animals/basket { figures }
-import ../rules/keepsake { Arrangement, Performance, Place }
+import ../rules/keepsake { Arrangement, Place, PuppetRecording }
 import ../rules/opening { dragon_dance, entrance }
 import ../rules/recording { Recording }
 import ../rules/scene { opening_scene }
@@ -13,16 +13,16 @@ type Sketches = List<Sketch> where 1 <= it.size <= 3
 
 fn act_of(sketch: Sketch, number: Int) -> Act {
   places = [Animal.fox, :hare, :monkey].map(animal => Place { animal, rods: Rods { y: number } })
-  var performances = List<Performance>()
+  var recordings = List<PuppetRecording>()
   for (animal, count) in [(Animal.fox, sketch.fox), (Animal.monkey, sketch.monkey)] {
     if count == 0 { continue }
     frames = List.filled_by(count, frame => Rods { x: 100 * frame + 100, y: number })
-    performances.push(Performance { animal, recording: Recording(frames) })
+    recordings.push(PuppetRecording { animal, recording: Recording(frames) })
   }
 
   Act {
     name: "Act {number}",
-    scene: Scene { arrangement: Arrangement { places }, performances },
+    scene: Scene { arrangement: Arrangement { places }, recordings },
     seconds: sketch.seconds.map(asked => Seconds(asked)),
   }
 }

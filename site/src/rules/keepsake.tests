@@ -9,12 +9,12 @@ const rubbish: List<Text> = [
 ]
 
 test "whatever else is in the save, each puppet's last good recording is read" (
-  entries: List<Performance?>,
+  entries: List<PuppetRecording?>,
 ) {
   damaged = each(rubbish)
   texts = entries.map(entry => if entry is some(kept) { json.encode(kept) } else { copy damaged })
   good = entries.filter_map(entry => entry)
-  read_back = read_performances("[{texts.join(",")}]")
+  read_back = read_recordings("[{texts.join(",")}]")
   expect (read_back is none) == (good.is_empty() and not entries.is_empty())
   for animal in Animal.all {
     own = (read_back else []).filter(kept => kept.animal == animal)
@@ -50,6 +50,8 @@ test "a save that the page once wrote still reads the same" {
 
   recordings_text = `[{"animal":"hare","recording":{"frames":[{"x":330,"y":20,"depth":610,`
     + `"turn":180,"hand_x":170,"hand_y":-4}]}}]`
-  performances: List<Performance> = [Performance { animal: :hare, recording: Recording([rods]) }]
-  expect read_performances(recordings_text) == performances
+  recordings: List<PuppetRecording> = [
+    PuppetRecording { animal: :hare, recording: Recording([rods]) },
+  ]
+  expect read_recordings(recordings_text) == recordings
 }

@@ -1,4 +1,4 @@
-// The scene that greets a new family: Dragon has a recording, and pesters Hare, who is free.
+// The stage that greets a new family: Dragon has a recording, and pesters Hare, who is free.
 import ./animal { Animal }
 import ./recording { Frames, Recording }
 import ./rods { Rods }

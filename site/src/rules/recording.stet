@@ -1,4 +1,4 @@
-// A performance: where one puppet's rods were at each tick. It holds nothing about the loose limbs,
+// A recording: where one puppet's rods were at each tick. It holds nothing about the loose limbs,
 // and has no method that changes it.
 import json { Json }
 import ./rods { Rods }

@@ -3,14 +3,19 @@ import json { Json }
 import unicode
 import ../leather/scenery { Scenery }
 import ./animal { Animal }
-import ./keepsake { Arrangement, Performance, Place, Swap, gather_troupe, places_of, recording_of }
+import ./keepsake {
+  Arrangement, Place, PuppetRecording, Swap, gather_troupe, places_of, recording_of,
+}
 import ./lamps { Lamps }
 import ./recording { ticks_per_second }
 import ./troupe { Troupe }
 
 const unrecorded_ticks = 5 * ticks_per_second
 
-pub data Scene is Json { arrangement: Arrangement, performances: List<Performance> }
+pub data Scene { arrangement: Arrangement, recordings: List<PuppetRecording> }
+
+// Saves still use an older word for the recordings.
+pub Scene is Json { recordings as "performances" }
 
 // Those in the basket are left out, and so are their recordings.
 pub fn Scene.new(troupe: Troupe, lamps: Lamps, scenery: Scenery) -> Scene {
@@ -18,39 +23,39 @@ pub fn Scene.new(troupe: Troupe, lamps: Lamps, scenery: Scenery) -> Scene {
   claim every animal: Animal {
     puppet = troupe.puppet(animal)
     result.casts(animal) == puppet.is_on_stage
-      and recording_of(result.performances, animal)
+      and recording_of(result.recordings, animal)
         == if puppet.is_on_stage { puppet.recording } else { none }
   }
 
-  performances = troupe.on_stage().filter_map(animal => {
-    troupe.puppet(animal).recording.map(recording => Performance { animal, recording })
+  recordings = troupe.on_stage().filter_map(animal => {
+    troupe.puppet(animal).recording.map(recording => PuppetRecording { animal, recording })
   })
 
-  Scene { arrangement: Arrangement { places: places_of(troupe), lamps, scenery }, performances }
+  Scene { arrangement: Arrangement { places: places_of(troupe), lamps, scenery }, recordings }
 }
 
 // Its puppets, at their first positions.
-pub fn Scene.troupe(self) -> Troupe { gather_troupe(@arrangement.places, @performances) }
+pub fn Scene.troupe(self) -> Troupe { gather_troupe(@arrangement.places, @recordings) }
 
 pub fn Scene.casts(self, animal: Animal) -> Bool {
   @arrangement.places.any(place => place.animal == animal)
 }
 
 // Gives its cast just the recordings that they have in it, or none. Everyone else keeps theirs.
-pub fn Scene.hand_out(self, edit saved: List<Performance>) {
-  claim every kept: Performance {
+pub fn Scene.hand_out(self, edit saved: List<PuppetRecording>) {
+  claim every kept: PuppetRecording {
     saved.has(kept)
-      == if @casts(kept.animal) { @performances.has(kept) } else { (old saved).has(kept) }
+      == if @casts(kept.animal) { @recordings.has(kept) } else { (old saved).has(kept) }
   }
 
   saved.retain(kept => not @casts(kept.animal))
-  saved.append(@performances.filter(kept => @casts(kept.animal)))
+  saved.append(@recordings.filter(kept => @casts(kept.animal)))
 }
 
 // The recordings that `hand_out` would alter.
-pub fn Scene.swaps_in(self, saved: [Performance]) -> List<Swap> {
+pub fn Scene.swaps_in(self, saved: [PuppetRecording]) -> List<Swap> {
   Animal.all.filter(animal => @casts(animal)).filter_map(animal => {
-    (earlier, later) = (recording_of(saved, animal), recording_of(@performances, animal))
+    (earlier, later) = (recording_of(saved, animal), recording_of(@recordings, animal))
     if earlier == later { none } else { Swap { animal, earlier, later } }
   })
 }

@@ -1,10 +1,10 @@
-import ./keepsake { opening_performances }
+import ./keepsake { opening_recordings }
 import ./recording { Recording }
 import ./rods { Rods }
 
 // The stage of a first visit, kept as a scene: Hare is free, and Dragon has its dance.
 pub fn opening_scene(scenery: Scenery = :forest) -> Scene {
-  Scene { arrangement: Arrangement { scenery }, performances: opening_performances() }
+  Scene { arrangement: Arrangement { scenery }, recordings: opening_recordings() }
 }
 
 test "a scene has its cast's recordings and where the others are led, and nothing of the basket" {
@@ -15,7 +15,7 @@ test "a scene has its cast's recordings and where the others are led, and nothin
   troupe.set_recording(:dragon, Recording(List.filled(9, Rods {})))
   troupe.steer(:hare, Rods { depth: 800 })
   scene = Scene(troupe, Lamps {}, :sea)
-  expect scene.performances.map(kept => kept.animal) == [:fox, :monkey]
+  expect scene.recordings.map(kept => kept.animal) == [:fox, :monkey]
 
   places: List<Place> = [
     Place { animal: :fox, rods: Rods { x: 1 } },
@@ -28,7 +28,7 @@ test "a scene has its cast's recordings and where the others are led, and nothin
 }
 
 test "a scene with no recordings lasts five seconds" {
-  glimpse = Scene { arrangement: Arrangement {}, performances: [] }.glimpse()
+  glimpse = Scene { arrangement: Arrangement {}, recordings: [] }.glimpse()
   expect running_time(glimpse.recorded_ticks, none) == 300
 }
 

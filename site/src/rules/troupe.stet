@@ -1,4 +1,5 @@
 // Who is on stage, where their rods are, and who is moving them: a person or a recording.
+// The recordings on stage play together, over and over, and that's called the loop.
 import ./animal { Animal, animal_count }
 import ./recording { Recording, max_ticks, ticks_per_second }
 import ./rods { Rods }
@@ -17,7 +18,7 @@ pub data Draft { animal: Animal, frames: List<Rods> = [] }
 pub type Troupe {
   // In the order of `Animal.all`.
   pub readonly puppets: List<Puppet>,
-  // The place in the performance, which is negative before it starts.
+  // The place in the loop, which is negative before it starts.
   pub readonly tick: Int = -interval_ticks,
   pub readonly is_playing: Bool = true,
   pub readonly draft: Draft? = none,
@@ -26,7 +27,7 @@ pub type Troupe {
   // A draft has one frame for each tick so far, so it stays in time with the other recordings.
   claim if @draft is some(draft) { draft.frames.size == max(0, @tick + 1) <= max_ticks }
   claim @draft is none or @is_playing
-  // Once the performance has started, a recorded puppet's rods are just where they were recorded.
+  // Once the loop has started, a recorded puppet's rods are just where they were recorded.
   claim every place, puppet in @puppets {
     @tick < 0 or is_drafting(@draft, place) or is_on_its_mark(puppet, @tick)
   }
@@ -34,7 +35,7 @@ pub type Troupe {
   claim every method except [finish_recording, set_recording] {
     every place in 0..animal_count { @puppets[place].recording == old @puppets[place].recording }
   }
-  // Only a tick moves a rod. Anything else leaves the performance where it is, or starts it over.
+  // Only a tick moves a rod. Anything else leaves the loop where it is, or starts it over.
   claim every method except [advance] {
     (@tick == old @tick or @tick < 0)
       and every place in 0..animal_count { @puppets[place].rods == old @puppets[place].rods }
@@ -86,7 +87,7 @@ pub fn Troupe.follows_recording(self, animal: Animal) -> Bool {
   @puppet(animal).recording is not none and not is_drafting(@draft, Int(animal))
 }
 
-// The performance lasts as many ticks as the longest recording on stage.
+// The loop lasts as many ticks as the longest recording on stage.
 pub fn Troupe.length(self) -> Int {
   claim every puppet in @puppets { frames_on_stage(puppet) <= result }
   claim @puppets.any(puppet => frames_on_stage(puppet) == result)
@@ -126,7 +127,7 @@ pub fn Troupe.steer(edit self, animal: Animal, aim: Rods) {
   if not @follows_recording(animal) { @puppets[Int(animal)].aim = aim }
 }
 
-// The performance can't be paused while it's being recorded.
+// The loop can't be paused while it's being recorded.
 pub fn Troupe.set_playing(edit self, is_playing: Bool) {
   @is_playing = is_playing or @draft is not none
 }
@@ -168,14 +169,14 @@ pub fn Troupe.finish_recording(edit self) -> Animal? {
 }
 
 // Erases a puppet's recording, or gives it one that was made earlier. A new one starts the
-// performance over, and with it any recording that's being made.
+// loop over, and with it any recording that's being made.
 pub fn Troupe.set_recording(edit self, animal: Animal, take recording: Recording?) {
   claim @puppet(animal).recording == recording
   claim every other: Animal {
     other == animal or @puppet(other).recording == old @puppet(other).recording
   }
 
-  // Erasing disturbs neither the performance nor a recording that's being made.
+  // Erasing disturbs neither the loop nor a recording that's being made.
   claim if recording is none { @tick == old @tick and @draft == old @draft }
 
   if recording is not none {

@@ -30,9 +30,9 @@ pub view Marquee(are_lights_down: Bool, on.switch_lights) {
       if not house.is_showing {
         <select
           aria-label="Scenery"
-          value={stage.backdrop}
+          value={stage.scenery}
           on.pointerdown={commands.point_at_list()}
-          on.change={stage.set_backdrop(value)}
+          on.change={stage.set_scenery(value)}
         >
           for choice in Scenery.all { <option value={choice.name}>{choice.title}</option> }
         </select>

@@ -103,7 +103,7 @@ pub view ShowControls() {
 
 fn progress_of(show: Show) -> Text {
   length = show.length()
-  "Scene {show.place + 1} of {show.acts.size}: {seconds(show.elapsed())} of {seconds(length)} s"
+  "Scene {show.place + 1} of {show.acts.size}: {format_ticks(show.elapsed())} of {format_ticks(length)} s"
 }
 
 // This lies over the screen, where a performer is looking.
@@ -116,9 +116,9 @@ pub view Timer() {
     <div class="count-in" role="timer">"{(-@tick).ceil_div(ticks_per_second)}"</div>
   } else if @length > 0 {
     <div class="clock" class.recording={@is_recording} role="timer">
-      "{seconds((@tick + 1).clamp(0, @length))} of {seconds(@length)} s"
+      "{format_ticks((@tick + 1).clamp(0, @length))} of {format_ticks(@length)} s"
     </div>
   }
 }
 
-pub fn seconds(ticks: Int) -> Text { (F64(ticks) / F64(ticks_per_second)).to_fixed(1) }
+pub fn format_ticks(ticks: Int) -> Text { (F64(ticks) / F64(ticks_per_second)).to_fixed(1) }

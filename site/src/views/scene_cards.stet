@@ -12,7 +12,7 @@ import ../rules/running_order { Entry, Label, fit_title, max_scenes }
 import ../rules/scene { Scene, running_time }
 import ../scene_dock
 import ../stage
-import ./prompter { seconds }
+import ./prompter { format_ticks }
 import ./single_press { SinglePress }
 
 pub view Playbill() {
@@ -67,7 +67,7 @@ view Card(entry: Entry) {
       if entry.label.seconds is some(asked) and asked * ticks_per_second < length {
         <span class="overrun">"Its recordings need more than {asked} s"</span>
       }
-      <span class="length">"{seconds(length)} s"</span>
+      <span class="length">"{format_ticks(length)} s"</span>
     </div>
     // An input can't wrap, but a title is still just one line of text.
     <textarea
@@ -183,7 +183,7 @@ fn new_easel() -> Easel? {
 
 fn paint_opening(pen: Pen, opening: Arrangement) {
   edit spare = @easel else return
-  still = Scene { arrangement: opening, performances: [] }
+  still = Scene { arrangement: opening, recordings: [] }
   theater = Theater(stage.figures, still.troupe(), lamps: opening.lamps)
   spare.painter.paint(theater, opening.scenery)
   pen.image_smoothing_quality = :high

@@ -15,7 +15,7 @@ pub view Screen(shows_rings: Bool) {
   fn keep_painting(canvas: HTMLCanvasElement) {
     var painter = ScreenPainter(canvas, stage.figures) else return
     loop {
-      painter.paint(house.theater, house.backdrop, brightness: house.brightness)
+      painter.paint(house.theater, house.scenery, brightness: house.brightness)
       if @has_rings { painter.ring_hands(house.theater) }
       _ = await Window.next_frame()
     }
