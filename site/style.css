@@ -57,6 +57,16 @@ main.lights-down {
   margin: 0;
 }
 
+/* The row under the screen, whether it has the stage's buttons or a show's. */
+.prompter {
+  display: flex;
+  flex-wrap: wrap;
+  align-items: center;
+  gap: 0.5rem;
+  min-height: 2.6rem;
+  margin-top: 0.6rem;
+}
+
 .panel {
   display: grid;
   align-content: start;

@@ -16,10 +16,11 @@ import ./undos
 import ./views/backstage { Backstage }
 import ./views/basket { Basket }
 import ./views/marquee { Marquee }
-import ./views/prompter { Prompter, ShowControls }
+import ./views/prompter { Prompter }
 import ./views/puppet_panel { PuppetPanel }
 import ./views/scene_cards { Playbill }
 import ./views/screen { Screen }
+import ./views/show_controls { ShowControls }
 
 // Only finishing a recording, Erase, putting a scene on stage and Undo can change one, apart from
 // loading the whole stage. No claim can keep `unpack_theater` to those and the page's start.

@@ -6,6 +6,9 @@ import ./rods { Rods }
 pub const ticks_per_second = 60
 pub const max_ticks = 30 * ticks_per_second
 
+// As in "9.9", for 9.9 s.
+pub fn format_ticks(ticks: Int) -> Text { (F64(ticks) / F64(ticks_per_second)).to_fixed(1) }
+
 pub type Frames = List<Rods> where 1 <= it.size <= max_ticks
 
 pub type Recording { pub readonly frames: Frames }

@@ -1,13 +1,11 @@
 // The recording buttons under the screen, and a line that says what to do next.
 import icons { Icon }
-import ../house
-import ../motion/show { Show }
 import ../recorder
 import ../rules/animal { Animal }
 import ../rules/optics { is_near_screen }
-import ../rules/recording { max_ticks, ticks_per_second }
 import ../rules/vector { Vector }
 import ../stage
+import ./pause_button { PauseButton }
 import ./puppet_panel { DimControls }
 import ./single_press { SinglePress }
 
@@ -81,44 +79,3 @@ view Playback() {
     </button>
   }
 }
-
-view PauseButton(is_playing: Bool, ...button) {
-  <button ... on.click={house.play_or_pause()}>
-    if is_playing { <Icon name={icons.pause}/>"Pause" } else { <Icon name={icons.play}/>"Play" }
-  </button>
-}
-
-// These take the prompter's place during a show.
-pub view ShowControls() {
-  live is_playing = house.show?.is_playing == true
-  live progress = house.show.map(progress_of) else ""
-
-  <div class="prompter">
-    <PauseButton is_playing={@is_playing}/>
-    <button on.click={house.leave_show()}><Icon name={icons.square}/>"Stop"</button>
-    <small class="progress" role="timer">{@progress}</small>
-    <DimControls/>
-  </div>
-}
-
-fn progress_of(show: Show) -> Text {
-  length = show.length()
-  "Scene {show.place + 1} of {show.acts.size}: {format_ticks(show.elapsed())} of {format_ticks(length)} s"
-}
-
-// This lies over the screen, where a performer is looking.
-pub view Timer() {
-  live tick = stage.theater.troupe.tick
-  live is_recording = recorder.performer is not none
-  live length = if @is_recording { max_ticks } else { stage.theater.troupe.length() }
-
-  if recorder.is_counting_in {
-    <div class="count-in" role="timer">"{(-@tick).ceil_div(ticks_per_second)}"</div>
-  } else if @length > 0 {
-    <div class="clock" class.recording={@is_recording} role="timer">
-      "{format_ticks((@tick + 1).clamp(0, @length))} of {format_ticks(@length)} s"
-    </div>
-  }
-}
-
-pub fn format_ticks(ticks: Int) -> Text { (F64(ticks) / F64(ticks_per_second)).to_fixed(1) }

@@ -7,12 +7,11 @@ import ../paint/pens { Pen, keep_painted, spare_pen }
 import ../paint/screen { ScreenPainter }
 import ../playbill
 import ../rules/keepsake { Arrangement }
-import ../rules/recording { ticks_per_second }
+import ../rules/recording { format_ticks, ticks_per_second }
 import ../rules/running_order { Entry, Label, fit_title, max_scenes }
 import ../rules/scene { Scene, running_time }
 import ../scene_dock
 import ../stage
-import ./prompter { format_ticks }
 import ./single_press { SinglePress }
 
 pub view Playbill() {

@@ -5,7 +5,7 @@ import ../paint/screen { ScreenPainter }
 import ../rules/optics { screen_height, screen_width }
 import ../rules/vector { Vector }
 import ../stage
-import ./prompter { Timer }
+import ./timer { Timer }
 
 pub view Screen(shows_rings: Bool) {
   var is_over_shadow = false

@@ -1,0 +1,1 @@
+.progress { font-variant-numeric: tabular-nums; }
