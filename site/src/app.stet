@@ -7,6 +7,7 @@ import ./motion/show
 import ./motion/theater { Theater }
 import ./playbill
 import ./recorder
+import ./rules/keepsake
 import ./rules/scene { Scene }
 import ./rules/troupe { Troupe }
 import ./scene_dock
@@ -19,6 +20,7 @@ import ./views/marquee { Marquee }
 import ./views/prompter { Prompter }
 import ./views/puppet_panel { PuppetPanel }
 import ./views/scene_cards { Playbill }
+import ./views/scene_picture
 import ./views/screen { Screen }
 import ./views/show_controls { ShowControls }
 
@@ -26,15 +28,16 @@ import ./views/show_controls { ShowControls }
 // loading the whole stage. No claim can keep `unpack_theater` to those and the page's start.
 claim never uses Troupe.finish_recording except [recorder.finish]
 
-claim never uses Troupe.set_recording except [
-  stage.load_recording,
-  stage.unpack_theater,
-  Scene.troupe,
-]
-
+claim never uses Troupe.set_recording except [stage.load_recording, keepsake.gather_troupe]
 claim never uses stage.load_recording except [recorder.erase, undos.offer_recording]
 claim never uses stage.rearrange except [playbill.put_on_stage]
-claim never uses Troupe.new except [stage.unpack_theater, Scene.troupe]
+claim never uses Troupe.new except [keepsake.gather_troupe]
+
+claim never uses keepsake.gather_troupe except [
+  stage.unpack_theater,
+  Scene.troupe,
+  scene_picture.paint_opening,
+]
 
 // The same goes for the saved ones. It's only tested that `save_arrangement` leaves them alone.
 claim never uses trunk.save_take except [recorder.finish]
@@ -55,11 +58,7 @@ claim never uses Storage.set except [
 ]
 
 // A scene's own troupe never takes the stage's place.
-claim never uses Scene.troupe except [
-  Scene.glimpse,
-  scene_cards.paint_opening,
-  show.set_in_the_dark,
-]
+claim never uses Scene.troupe except [Scene.glimpse, show.set_in_the_dark]
 
 // Only these can save a scene. The playbill is kept in files, by a task of `storage.records` that
 // no claim can name, so it isn't checked that nothing else writes those.

@@ -23,14 +23,6 @@
 
 .picture { position: relative; }
 
-canvas {
-  display: block;
-  width: 100%;
-  height: auto;
-  border: 1.5px solid #b07c35;
-  border-radius: 6px;
-}
-
 .length, .overrun {
   position: absolute;
   right: 0.4rem;
@@ -43,16 +35,6 @@ canvas {
 
 .length { bottom: 0.4rem; }
 .overrun { top: 0.4rem; }
-
-/* A blank title's stand-in is the scene's name, so it reads like any other. */
-.title, .title::placeholder {
-  color: #ffe9c4;
-  font: 1.05rem var(--font-heading);
-}
-
-.title { field-sizing: content; min-height: 0; max-height: none; resize: none; }
-
-.title:focus::placeholder { opacity: 0.45; }
 
 .line { display: flex; align-items: center; gap: 0.25rem; }
 .line label { display: flex; flex: 1; align-items: center; gap: 0.5rem; }

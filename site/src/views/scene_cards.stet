@@ -1,18 +1,14 @@
-import browser
+// The playbill's panel, with a card for each scene.
 import icons { Icon }
-import json
 import extra/sortable { Sortable }
-import ../motion/theater { Theater }
-import ../paint/pens { Pen, keep_painted, spare_pen }
-import ../paint/screen { ScreenPainter }
 import ../playbill
-import ../rules/keepsake { Arrangement }
 import ../rules/recording { format_ticks, ticks_per_second }
-import ../rules/running_order { Entry, Label, fit_title, max_scenes }
-import ../rules/scene { Scene, running_time }
+import ../rules/running_order { Entry, max_scenes }
+import ../rules/scene { running_time }
 import ../scene_dock
-import ../stage
+import ./scene_picture { ScenePicture }
 import ./single_press { SinglePress }
+import ./title_field { TitleField }
 
 pub view Playbill() {
   <section class="panel playbill" aria-label="Playbill" tabindex="-1">
@@ -62,23 +58,13 @@ view Card(entry: Entry) {
 
   <div class="scene">
     <div class="picture">
-      <Picture opening={glimpse.opening} name={name}/>
+      <ScenePicture opening={glimpse.opening} name={name}/>
       if entry.label.seconds is some(asked) and asked * ticks_per_second < length {
         <span class="overrun">"Its recordings need more than {asked} s"</span>
       }
       <span class="length">"{format_ticks(length)} s"</span>
     </div>
-    // An input can't wrap, but a title is still just one line of text.
-    <textarea
-      id="title-{entry.id}"
-      class="title"
-      rows="1"
-      aria-label="Title of scene {place + 1}"
-      placeholder={Label {}.name(place)}
-      value={entry.label.title}
-      on.keydown={if event.key == "Enter" { event.prevent_default() }}
-      on.input={edit_title(entry, value, event)}
-    ></textarea>
+    <TitleField entry={entry} place={place}/>
     <div class="line">
       <label>
         "Seconds"
@@ -141,50 +127,4 @@ view Card(entry: Entry) {
       </SinglePress>
     </div>
   </div>
-}
-
-fn edit_title(entry: Entry, typed: Str, event: TextEvent) {
-  (before, after) = fit_title(entry.label.title, typed, event.selection?.1 else 0)
-  playbill.retitle(entry.id, before + after)
-
-  // Rewriting the field sends the caret to its end. That waits while a word is being composed.
-  if before + after != typed and not event.is_composing {
-    Window.place_caret("title-{entry.id}", before)
-  }
-}
-
-const picture_width = 384
-const picture_height = 216
-
-view Picture(opening: Arrangement, name: Str) {
-  <canvas
-    key={json.encode(opening)}
-    width={picture_width}
-    height={picture_height}
-    role="img"
-    aria-label="The opening of {name}"
-    on.mount={await keep_painted(element, pen => paint_opening(pen, opening))}
-  ></canvas>
-}
-
-// Each picture is painted on this full-size screen, and then shrunk.
-data Easel { canvas: HTMLCanvasElement, painter: ScreenPainter }
-
-var easel: Easel? = none
-
-// No card can make it, since its wipes have to be counted after that card has gone.
-task set_up_easel { @easel = new_easel() }
-
-fn new_easel() -> Easel? {
-  canvas = (try spare_pen(screen.width, screen.height)).canvas
-  Easel { canvas, painter: try ScreenPainter(canvas, stage.figures) }
-}
-
-fn paint_opening(pen: Pen, opening: Arrangement) {
-  edit spare = @easel else return
-  still = Scene { arrangement: opening, recordings: [] }
-  theater = Theater(stage.figures, still.troupe(), lamps: opening.lamps)
-  spare.painter.paint(theater, opening.scenery)
-  pen.image_smoothing_quality = :high
-  pen.draw_image(spare.canvas, 0, 0, picture_width, picture_height)
 }
