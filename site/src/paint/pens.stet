@@ -14,20 +14,6 @@ pub fn pen_of(canvas: HTMLCanvasElement) -> Pen? {
   canvas.get_context("2d")
 }
 
-// Paints a picture that doesn't move, and paints it again after a wipe.
-pub fn keep_painted(canvas: HTMLCanvasElement, paint: fn(Pen)) {
-  pen = pen_of(canvas) else return
-  loop {
-    painted_at = copy @wipes
-    paint(pen)
-    await until @wipes != painted_at
-
-    // The canvases come back in a rush, and one painting will do for them all.
-    _ = await Window.next_frame()
-    pen.reset()
-  }
-}
-
 // A pen for a canvas that isn't on the page.
 pub fn spare_pen(width: Int, height: Int) -> Pen? {
   canvas = document.create_element("canvas")

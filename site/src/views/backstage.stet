@@ -3,6 +3,7 @@ import ../hands
 import ../motion/floor_plan { Prop, prop_at }
 import ../paint/backstage { paint_backstage }
 import ../paint/pens { pen_of }
+import ../paint/repaint
 import ../paint/stencils { Stencil }
 import ../rules/lamps { Glass, Lamp, LampName }
 import ../rules/optics { max_across, max_lamp_depth, min_lamp_depth }
@@ -38,7 +39,7 @@ view Floor() {
     height={floor_plan.height}
     role="img"
     aria-label="The lamps and the puppets, from above"
-    on.mount={await keep_painting(element)}
+    on.mount={await animate_floor(element)}
     on.pointerdown={if event.button == 0 { pick_up(event) }}
     on.pointermove={
       if @carried.get(event.id) is some(held) {
@@ -54,13 +55,10 @@ fn point_under(event: PointerEvent) -> Vector {
   Vector(event.x, event.y) * (F64(floor_plan.width) / event.width)
 }
 
-fn keep_painting(canvas: HTMLCanvasElement) {
+fn animate_floor(canvas: HTMLCanvasElement) {
   pen = pen_of(canvas) else return
   stencils = stage.figures.map(figure => Stencil(figure))
-  loop {
-    paint_backstage(pen, stencils, stage.theater, stage.chosen)
-    _ = await Window.next_frame()
-  }
+  await repaint.at_every_frame(() => paint_backstage(pen, stencils, stage.theater, stage.chosen))
 }
 
 view LampControls(name: LampName) {

@@ -1,7 +1,8 @@
 import browser
 import icons { Icon }
 import ../motion/pose { Pose }
-import ../paint/pens { Pen, dye_of, keep_painted }
+import ../paint/pens { Pen, dye_of }
+import ../paint/repaint
 import ../paint/stencils { Stencil }
 import ../rules/animal { Animal }
 import ../rules/rods { Rods }
@@ -30,7 +31,7 @@ view Tile(animal: Animal) {
         width="200"
         height="200"
         aria-hidden="true"
-        on.mount={await keep_painted(element, pen => paint_portrait(pen, animal))}
+        on.mount={await repaint.now_and_after_wipes(element, pen => paint_portrait(pen, animal))}
       ></canvas>
       <strong>{animal.title}</strong>
       <small id="whereabouts-{animal.name}">{whereabouts(@is_on_stage, @is_recorded)}</small>

@@ -2,7 +2,8 @@
 import browser
 import json
 import ../motion/theater { Theater }
-import ../paint/pens { Pen, keep_painted, spare_pen }
+import ../paint/pens { Pen, spare_pen }
+import ../paint/repaint
 import ../paint/screen { ScreenPainter }
 import ../rules/keepsake { Arrangement, gather_troupe }
 import ../stage
@@ -17,7 +18,7 @@ pub view ScenePicture(opening: Arrangement, name: Str) {
     height={picture_height}
     role="img"
     aria-label="The opening of {name}"
-    on.mount={await keep_painted(element, pen => paint_opening(pen, opening))}
+    on.mount={await repaint.now_and_after_wipes(element, pen => paint_opening(pen, opening))}
   ></canvas>
 }
 

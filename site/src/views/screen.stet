@@ -1,6 +1,7 @@
 import browser
 import ../hands
 import ../house
+import ../paint/repaint
 import ../paint/screen { ScreenPainter }
 import ../rules/optics { screen_height, screen_width }
 import ../rules/vector { Vector }
@@ -12,13 +13,12 @@ pub view Screen(shows_rings: Bool) {
   live shadow_count = house.theater.shadows().size
   live has_rings = shows_rings
 
-  fn keep_painting(canvas: HTMLCanvasElement) {
+  fn animate_screen(canvas: HTMLCanvasElement) {
     var painter = ScreenPainter(canvas, stage.figures) else return
-    loop {
+    await repaint.at_every_frame(() => {
       painter.paint(house.theater, house.scenery, brightness: house.brightness)
       if @has_rings { painter.ring_hands(house.theater) }
-      _ = await Window.next_frame()
-    }
+    })
   }
 
   <div class="proscenium">
@@ -29,7 +29,7 @@ pub view Screen(shows_rings: Bool) {
       role="img"
       aria-label="The cotton screen, with {@shadow_count.with_noun("shadow", "shadows")}"
       class.can-grab={@is_over_shadow}
-      on.mount={await keep_painting(element)}
+      on.mount={await animate_screen(element)}
       on.pointerdown={if event.button == 0 { hands.grab(event.id, spot_under(event)) }}
       on.pointermove={
         spot = spot_under(event)
