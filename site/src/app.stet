@@ -16,6 +16,7 @@ import ./trunk
 import ./undos
 import ./views/backstage { Backstage }
 import ./views/basket { Basket }
+import ./views/focus
 import ./views/marquee { Marquee }
 import ./views/prompter { Prompter }
 import ./views/puppet_panel { PuppetPanel }
@@ -108,7 +109,11 @@ view Page() {
   var is_switched_off = false
   live are_lights_down = @is_switched_off or house.is_showing
 
-  <main class="dark" class.lights-down={@are_lights_down} on.keydown={commands.press(event)}>
+  <main
+    class="dark"
+    class.lights-down={@are_lights_down}
+    on.keydown={if focus.key_for_puppets(event) is some(key) { commands.press(key) }}
+  >
     <Marquee
       are_lights_down={@are_lights_down}
       on.switch_lights={@is_switched_off = not @is_switched_off}

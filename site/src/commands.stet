@@ -1,5 +1,5 @@
-// The keyboard can work the puppets by itself, or be a second pair of hands beside the mouse.
-import browser
+// What the keys do. They can work the puppets by themselves, or be a second pair of hands beside
+// the mouse. views/focus.stet decides which keys get here.
 import widgets/shortcuts { Command }
 import ./hands
 import ./house
@@ -40,34 +40,11 @@ pub const commands: List<Command<Cue>> = [
 
 var listener = shortcuts.Listener()
 
-// Whether Tab has been pressed since a list was last clicked or touched.
-var is_tabbing = false
-
-pub fn point_at_list() { @is_tabbing = false }
-
 pub fn press(event: KeyEvent) {
-  if event.key == "Tab" { @is_tabbing = true }
-
-  // It's a closed list, since the page hears no keys from an open one.
-  is_in_list = has_focus("select")
-  is_arrow = event.key.starts_with("Arrow")
-
-  // A slider keeps its arrow keys, and so does a list that was reached by Tab.
-  if is_arrow and (has_focus("[type=range]") or (is_in_list and @is_tabbing)) { return }
-
-  // A list would pick an option by any letter, even one that's no command. Space opens it.
-  is_letter = event.key.char_count() == 1 and event.key != " "
-  if is_in_list and (is_letter or is_arrow) and not (event.ctrl or event.alt or event.meta) {
-    event.prevent_default()
-  }
-
-  heard = KeyEvent { ..event, in_text_field: event.in_text_field and not is_in_list }
-  cue = @listener.press(heard, commands) else return
+  cue = @listener.press(event, commands) else return
   if event.repeat and cue is not :body(_, _) | :hand(_, _) | :depth(_) { return }
   obey(cue)
 }
-
-fn has_focus(selector: Str) -> Bool { document.query_selector("{selector}:focus") is not none }
 
 fn obey(cue: Cue) {
   match cue {

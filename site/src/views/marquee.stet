@@ -1,11 +1,11 @@
 import icons { Icon }
-import ../commands
 import ../house
 import ../leather/scenery { Scenery }
 import ../orchestra
 import ../playbill
 import ../scene_dock
 import ../stage
+import ./focus { KeySharingList }
 import ./help { Help }
 import ./single_press { SinglePress }
 
@@ -28,14 +28,13 @@ pub view Marquee(are_lights_down: Bool, on.switch_lights) {
         </SinglePress>
       }
       if not house.is_showing {
-        <select
+        <KeySharingList
           aria-label="Scenery"
           value={stage.scenery}
-          on.pointerdown={commands.point_at_list()}
           on.change={stage.set_scenery(value)}
         >
           for choice in Scenery.all { <option value={choice.name}>{choice.title}</option> }
-        </select>
+        </KeySharingList>
       }
       <button class="ghost" aria-pressed={orchestra.is_on} on.click={orchestra.toggle()}>
         <Icon name={if orchestra.is_on { icons.volume_2 } else { icons.volume_x }}/>
