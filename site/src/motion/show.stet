@@ -2,6 +2,7 @@
 import ../leather/figure { Figure }
 import ../rules/animal { Animal }
 import ../rules/keepsake { recording_of }
+import ../rules/promised
 import ../rules/recording { ticks_per_second }
 import ../rules/rods { Rods }
 import ../rules/scene { Scene, Seconds, running_time }
@@ -23,16 +24,19 @@ pub type Show {
   pub readonly theater: Theater,
 }
   claim @place < @acts.size
-  // A scene has two seconds of title and one of rising lamps before it, and one of fading after.
-  claim 0 <= @tick <= 180 + running_time(@theater.troupe.length(), @acts[@place].seconds) + 60
+  // An act takes no longer than its scene, with the lead-in and the fade.
+  claim 0 <= @tick <= promised_span(running_time(@theater.troupe.length(), @acts[@place].seconds))
   // Just its cast is on stage, with its own recordings, and nothing is being recorded.
   claim is_cast_from(@theater.troupe, @acts[@place].scene)
   // The recordings keep in step with the show, and stay at their ends. A Troupe's own claim then
   // puts each recorded rod on that frame.
-  claim @theater.troupe.tick == max(-interval_ticks, min(@tick - 180, @theater.troupe.length() - 1))
+  claim @theater.troupe.tick
+    == max(-interval_ticks, min(@tick - promised.lead_in(), @theater.troupe.length() - 1))
   // Playing changes no scene, and only the clock moves the show on.
   claim every method { @acts == old @acts }
   claim every method except [advance] { @place == old @place and @tick == old @tick }
+
+spec fn promised_span(length: Int) -> Int { promised.lead_in() + length + promised.fade() }
 
 spec fn is_cast_from(troupe: Troupe, scene: Scene) -> Bool {
   troupe.draft is none and every animal: Animal {
@@ -103,7 +107,7 @@ pub fn Show.steer(edit self, animal: Animal, aim: Rods) {
 pub fn Show.advance(edit self, figures: [Figure]) -> ignorable F64 {
   // It goes on by just one tick, and from a scene's last to the next one's first. It stands still
   // only while it's paused, and once the last scene has ended.
-  spec end = 180 + (old self).length() + 60
+  spec end = promised_span((old self).length())
   spec next = if old @is_playing { min(old @tick + 1, end) } else { old @tick }
   claim (@place, @tick)
     == if next == end and old @place + 1 < @acts.size {

@@ -7,6 +7,7 @@ import ./keepsake {
   Arrangement, Place, PuppetRecording, Swap, gather_troupe, places_of, recording_of,
 }
 import ./lamps { Lamps }
+import ./promised
 import ./recording { ticks_per_second }
 import ./troupe { Troupe }
 
@@ -67,13 +68,11 @@ pub type Seconds = Int where 1 <= it <= 120
 // `recorded_ticks`.
 pub fn running_time(recorded_ticks: Int, seconds: Seconds?) -> Int {
   claim if seconds is none {
-    result == if recorded_ticks == 0 { 300 } else { recorded_ticks }
+    result == if recorded_ticks == 0 { promised.unrecorded_scene() } else { recorded_ticks }
   }
 
-  claim if seconds is some(asked) { result == max(60 * asked, recorded_ticks) }
-
   // Whatever is asked for, no recording is cut short.
-  claim result >= recorded_ticks
+  claim if seconds is some(asked) { result == max(promised.ticks_in(asked), recorded_ticks) }
 
   if seconds is some(asked) { return max(asked * ticks_per_second, recorded_ticks) }
   if recorded_ticks == 0 { unrecorded_ticks } else { recorded_ticks }
@@ -84,7 +83,9 @@ pub type Refusal = not_seconds | too_few(least: Int)
 // Reads what was typed for a scene's Seconds. It's none if that's blank.
 pub fn read_seconds(typed: Str, recorded_ticks: Int) -> Seconds? {
   // A number that's taken is one that the scene will really last.
-  claim if succeeds and result is some(taken) { running_time(recorded_ticks, taken) == 60 * taken }
+  claim if succeeds and result is some(taken) {
+    running_time(recorded_ticks, taken) == promised.ticks_in(taken)
+  }
 
   entry = unicode.trim(typed)
   if entry.is_empty() { return none }

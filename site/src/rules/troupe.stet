@@ -1,6 +1,7 @@
 // Who is on stage, where their rods are, and who is moving them: a person or a recording.
 // The recordings on stage play together, over and over, and that's called the loop.
 import ./animal { Animal, animal_count }
+import ./promised
 import ./recording { Recording, max_ticks, ticks_per_second }
 import ./rods { Rods }
 
@@ -134,7 +135,7 @@ pub fn Troupe.set_playing(edit self, is_playing: Bool) {
 
 pub fn Troupe.start_recording(edit self, animal: Animal) {
   claim if old @draft is none and @puppet(animal).is_on_stage {
-    @draft == Draft { animal } and @tick == -180
+    @draft == Draft { animal } and @tick == -promised.count_in()
   }
 
   if @draft is not none or not @puppet(animal).is_on_stage { return }
@@ -213,7 +214,7 @@ pub fn Troupe.advance(edit self) {
   // Until it's thirty seconds long, a draft misses no tick. It keeps the frames that it has, and
   // after the count-in, gains the rods as they now are.
   claim if old @draft is some(before) {
-    has_room = before.frames.size < 1800
+    has_room = before.frames.size < promised.longest_take()
     @tick == old @tick + (if has_room { 1 } else { 0 })
       and @draft is some(after)
       and after.animal == before.animal
