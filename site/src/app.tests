@@ -1,7 +1,8 @@
 import test_tabs { BrowserTab, css, wait }
 import ./audience {
-  cut_off, drag_shadow, expect_all_in_sight, keep_scene, light_at, open_by_touch, open_playbill,
-  open_theater, pixel, red_at, screen, wait_for_paint,
+  caption, cast_in, cut_off, drag_shadow, enter_seconds, expect_all_in_sight, expect_caption_after,
+  keep_scene, light_at, open_by_touch, open_first_visit, open_playbill, open_theater, pixel,
+  playbill_in, red_at, screen, wait_for_paint,
 }
 import ./rules/scene { opening_scene }
 
@@ -11,6 +12,36 @@ test "the page opens on two puppets, with a shadow from each lamp" {
   tab = open_theater()
   expect tab.name_of(screen()) == "The cotton screen, with 4 shadows"
   expect (light_at(tab, 395, -100), light_at(tab, 150, -100)) == (:neither, :both)
+}
+
+test "the first show in README.md works as it's written" {
+  set_time_limit(180s)
+  tab = open_first_visit()
+  tab.click("Keep scene")
+  tab.type("Title of scene 1", "The dragon comes")
+
+  tab.click("Put Dragon away")
+  tab.type("Scenery", "Palace")
+
+  tab.click("Record Hare")
+  wait(4s)
+  drag_shadow(tab, (395, -100), (-200, -200))
+  wait(2s)
+  tab.click("Finish")
+  expect cast_in(tab) == ["Hare recorded"]
+
+  tab.click("Keep scene")
+  tab.type("Title of scene 2", "Hare goes home")
+  enter_seconds(tab, 2, "8")
+  expect playbill_in(tab) == ["The dragon comes, 9.9 s", "Hare goes home, 8.0 s"]
+
+  tab.click("Play show")
+  expect caption(tab) == "The dragon comes"
+  wait(15s)
+  expect caption(tab) == "Hare goes home"
+  expect_caption_after(tab, 11s, "The End")
+  tab.click("Stop")
+  expect cast_in(tab) == ["Hare recorded"] and tab.value("Scenery") == "palace"
 }
 
 test "new scenery takes the place of the old" {

@@ -1,5 +1,5 @@
-// Which code may call what, for the whole page. Each heading is a rule of README.md, under "What's
-// proved, and what's only tested", and the claims below it are that rule's checks by the compiler.
+// Which code may call what, for the whole page. Each heading is one of README.md's rules in bold,
+// and the claims below it support that rule.
 part of app
 
 import ./hands
