@@ -470,6 +470,20 @@ test "an Undo that has to wait is offered for ten seconds more" {
   expect offers_in(tab) == [] and saved_lengths(tab) == ["Fox 0.2", "Dragon 9.9"]
 }
 
+test "an Undo that has waited for room on the playbill still waits for a later one" {
+  set_time_limit(120s)
+  tab = open_playbill(List.filled_by(12, place => fox_scene(place + 1)))
+  for button in ["Remove Scene 1", "Keep scene"] { tab.press_in(button, "enter") }
+  undo(tab, "“Scene 1” was removed.")
+
+  // Another tab brings the scene back, and this one replaces it.
+  tab.store_file("scenes/0", json.encode(fox_scene(7)))
+  tab.press_in("Replace Scene 1 by the stage", "enter")
+  refusal = "The playbill holds twelve scenes. Remove one to get “Scene 1” back."
+  undo(tab, refusal)
+  expect_waiting(tab, refusal, "replacing “Scene 1”")
+}
+
 test "two Undos of Put on stage that are pressed during a take bring back the first stage" {
   set_time_limit(120s)
   tab = open_playbill([fox_scene(1), fox_scene(2)])
